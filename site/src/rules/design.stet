@@ -1,0 +1,135 @@
+// What the designer has asked for. Nothing that's been fitted is ever written back here, which is
+// how a radius comes back when there's room. The numbers are decimals, so they're kept exactly.
+import json { Json }
+import ./point { Point }
+import ./ring { after, before }
+
+// Every two pieces of an outline are compared at each step of a drag, so there has to be a limit.
+pub const max_corners = 100
+
+pub type Pixels = Decimal(2)
+
+pub const max_pixels: Pixels = 10_000
+
+pub type Coordinate = Pixels
+  where -max_pixels <= it <= max_pixels, "Enter a number from -10000 to 10000."
+
+pub type Distance = Pixels where 0 <= it <= max_pixels, "Enter a number from 0 to 10000."
+
+pub data Spot is Json { x: Coordinate, y: Coordinate }
+pub data Vertex is Json { spot: Spot, radius: Distance }
+
+pub table Refusal | message: Str {
+  same_spot       | "Two neighboring corners can't be on the same spot."
+  too_few         | "A shape needs at least three corners."
+  too_many        | "A shape can have at most 100 corners."
+}
+
+pub type Design { pub readonly vertices: List<Vertex>, pub readonly border: Distance }
+  claim 3 <= @vertices.size <= max_corners
+  claim has_no_empty_edge(@vertices)
+
+pub Design is Json
+
+// An edge with no length would have no direction for an arc to be tangent to.
+fn has_no_empty_edge(vertices: [Vertex]) -> Bool {
+  claim result
+    == every i in 0..vertices.size { vertices[i].spot != vertices[after(i, vertices.size)].spot }
+
+  for index, vertex in vertices {
+    if vertex.spot == vertices[after(index, vertices.size)].spot { return false }
+  }
+
+  true
+}
+
+pub fn Design.new(take vertices: List<Vertex>, border: Distance) -> Design {
+  claim if succeeds { result.vertices == vertices and result.border == border }
+
+  if vertices.size < 3 { fail Refusal.too_few }
+  if vertices.size > max_corners { fail Refusal.too_many }
+  if not has_no_empty_edge(vertices) { fail Refusal.same_spot }
+  Design { vertices, border }
+}
+
+pub fn Design.move(edit self, index: Int, spot: Spot) {
+  require 0 <= index < @vertices.size
+
+  claim @vertices.size == old @vertices.size
+  claim every i, vertex in old @vertices { @vertices[i].radius == vertex.radius }
+  claim if fails { self == old self } else { @vertices[index].spot == spot }
+
+  count = @vertices.size
+  if spot == @vertices[before(index, count)].spot or spot == @vertices[after(index, count)].spot {
+    fail Refusal.same_spot
+  }
+
+  @vertices[index].spot = spot
+}
+
+pub fn Design.set_radius(edit self, index: Int, radius: Distance) {
+  require 0 <= index < @vertices.size
+
+  claim every i, vertex in old @vertices {
+    @vertices[i] == if i == index { Vertex { ..vertex, radius } } else { vertex }
+  }
+
+  @vertices[index].radius = radius
+}
+
+pub fn Design.set_every_radius(edit self, radius: Distance) {
+  for index in 0..@vertices.size { @set_radius(index, radius) }
+}
+
+pub fn Design.set_border(edit self, border: Distance) {
+  claim @vertices == old @vertices
+
+  @border = border
+}
+
+// Adds a corner in the middle of an edge, with the radius of the corner before it.
+pub fn Design.split_edge(edit self, edge: Int) {
+  require 0 <= edge < @vertices.size
+
+  claim if fails { self == old self }
+  claim if succeeds {
+    every i, vertex in old @vertices {
+      @vertices[if i <= edge { i } else { i + 1 }] == vertex
+    }
+  }
+
+  if @vertices.size == max_corners { fail Refusal.too_many }
+  (from, to) = (@vertices[edge], @vertices[after(edge, @vertices.size)])
+  spot = Spot.near(from.spot.point().halfway_to(to.spot.point()))
+  if spot == from.spot or spot == to.spot { fail Refusal.same_spot }
+  @vertices.insert(edge + 1, Vertex { ..from, spot })
+}
+
+pub fn Design.remove(edit self, index: Int) {
+  require 0 <= index < @vertices.size
+
+  claim if fails { self == old self }
+  claim if succeeds {
+    @vertices == (old @vertices)[..index] + (old @vertices)[index + 1..]
+  }
+
+  var rest = copy @vertices
+  _ = rest.remove(index)
+  self = Design(rest, @border)
+}
+
+pub fn Design.points(self) -> List<Point> { @vertices.map(vertex => vertex.spot.point()) }
+
+pub fn Spot.point(self) -> Point { Point(F64(@x), F64(@y)) }
+
+// The nearest spot on a grid whose lines are `step` apart.
+pub fn Spot.near(point: Point, step: Pixels = 0.01) -> Spot {
+  Spot { x: snapped(point.x, step), y: snapped(point.y, step) }
+}
+
+pub fn distance_near(value: F64, step: Pixels = 0.01) -> Distance { max(snapped(value, step), 0) }
+
+fn snapped(value: F64, step: Pixels) -> Coordinate {
+  units = (value / F64(step)).round() * F64(step.units)
+  Pixels.units(units.to_int_clamped(-max_pixels.units, max_pixels.units))
+}
