@@ -1,5 +1,7 @@
 // Shapes for the tests to share.
-import ./design { Coordinate, Design, Distance, Spot, Vertex }
+import math { tau }
+import ./design { Coordinate, Design, Distance, Pixels, Spot, Vertex }
+import ./point { Point }
 
 // Each corner is its x, its y and its radius.
 pub fn shape(corners: [(Coordinate, Coordinate, Distance)], border: Distance = 0) -> Design {
@@ -10,4 +12,30 @@ pub fn shape(corners: [(Coordinate, Coordinate, Distance)], border: Distance = 0
 // A rectangle of 200 by 100, with its radii clockwise from the top left.
 pub fn card(radii: [Distance], border: Distance = 0) -> Design {
   shape([(0, 0, radii[0]), (200, 0, radii[1]), (200, 100, radii[2]), (0, 100, radii[3])], border)
+}
+
+// A generated corner. Its grid is coarse, so that edges are often in line, equal or on top of each
+// other, and a nudge makes them very nearly so.
+pub data Scribble { column: Cell, row: Cell, nudge: Cell, is_nudged: Bool, radius: u8 }
+pub type Cell = Int where 0 <= it <= 8
+
+fn Scribble.vertex(self, point: Point) -> Vertex {
+  nudged = if @is_nudged { point + Point(0.01 * F64(@nudge), 0.01) } else { point }
+  Vertex { spot: Spot.near(nudged), radius: Pixels(@radius) }
+}
+
+// Any polygon at all, which usually crosses itself.
+pub fn scribble(corners: [Scribble], border: u8 = 0) -> Design? {
+  vertices = corners.map(it => it.vertex(Point(F64(it.column), F64(it.row)) * 40.0))
+  Design(vertices, Pixels(border)) catch _ { return none }
+}
+
+// A polygon that goes once around the origin, at a generated distance for each corner.
+pub fn star(corners: [Scribble], border: u8 = 0) -> Design? {
+  vertices = List.filled_by(corners.size, i => {
+    ray = Point.at_angle(tau * F64(i) / F64(corners.size)) * (50.0 + 30.0 * F64(corners[i].row))
+    corners[i].vertex(Spot.near(ray, step: 10).point())
+  })
+
+  Design(vertices, Pixels(border)) catch _ { return none }
 }

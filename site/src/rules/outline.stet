@@ -1,0 +1,77 @@
+// Fits an arc to each corner of a design.
+import ./corner { Bend, Corner, Squeeze }
+import ./crossings { self_crossings }
+import ./design { Design }
+import ./piece { Line, Piece }
+import ./point { Point }
+import ./ring { after, before }
+import ./sharing { Amount, share_edges }
+
+// Edges are shared out in millionths of a pixel.
+const units_per_pixel = 1e6
+
+// Without this allowance, a float's last bit could squeeze two arcs that fit exactly.
+const noise = 1e-10
+
+pub data Outline {
+  corners: List<Corner>,
+  edges: List<Line>,
+  inward: F64,  // 1 if the inside is to the right of the edges, and -1 if it's to the left.
+}
+
+pub fn fit(design: Design) -> Outline {
+  points = design.points()
+  count = points.size
+  edges = List.filled_by(count, i => Line.between(points[i], points[after(i, count)]))
+  turns = List.filled_by(count, i => edges[before(i, count)].heading.turn_to(edges[i].heading))
+  inward = if turns.sum() >= 0.0 { 1.0 } else { -1.0 }
+  var corners = List.filled_by(count, i => Corner {
+    vertex: points[i],
+    heading: edges[before(i, count)].heading,
+    turn: turns[i],
+    bend: Bend.of_turn(turns[i] * inward),
+    asked: design.vertices[i].radius,
+  })
+
+  squeeze_rivals(edit corners, edges)
+  Outline { corners, edges, inward }
+}
+
+// Edges are rounded down and wants are rounded up, so what fits in whole units fits in pixels.
+fn squeeze_rivals(edit corners: List<Corner>, edges: [Line]) {
+  lengths = edges.map(edge => amount(((edge.length + noise) * units_per_pixel).floor()))
+  wants = corners.map(corner => amount(((corner.asked_reach() - noise) * units_per_pixel).ceil()))
+  for index, share in share_edges(lengths, wants) {
+    edge = share.forced_by else continue
+    radius = F64(share.length) / units_per_pixel / corners[index].reach_per_radius()
+    corners[index].squeeze = Squeeze { edge, radius }
+  }
+}
+
+fn amount(units: F64) -> Amount { Amount(units.to_int() else panic("a length isn't finite")) }
+
+// Each corner's arc, and then what's left of the edge after it, even if they have no length.
+pub fn Outline.pieces(self) -> List<Piece> {
+  var pieces = List<Piece>()
+  for index, corner in @corners {
+    edge = @edges[index]
+    left = edge.length - corner.reach() - @corners[after(index, @corners.size)].reach()
+    pieces.push(corner.arc(corner.radius()))
+    pieces.push(:line(Line { ..edge, from: edge.along(corner.reach()), length: max(left, 0.0) }))
+  }
+
+  pieces
+}
+
+// The points where the outline crosses itself or folds back.
+pub fn Outline.tangles(self) -> List<Point> {
+  folds = @corners.filter(corner => corner.bend == :folded).map(corner => corner.vertex)
+  folds + self_crossings(@pieces())
+}
+
+// The edges that have made a corner shrink, in order.
+pub fn Outline.crowded_edges(self) -> List<Int> {
+  List
+    .filled_by(@edges.size, edge => Int(edge))
+    .filter(edge => @corners.any(corner => corner.squeeze?.edge == edge))
+}

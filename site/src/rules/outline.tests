@@ -1,0 +1,85 @@
+import ./design { Spot }
+import ./samples { Scribble, card, scribble, shape }
+
+fn radii(design: Design) -> List<F64> {
+  fit(design).corners.map(corner => corner.radius().round_to(3))
+}
+
+test "rivals for a short edge shrink in proportion, and name it" {
+  design = card([10, 150, 50, 20])
+  expect radii(design) == [10.0, 75.0, 25.0, 20.0]
+  expect fit(design).corners.map(corner => corner.squeeze?.edge) == [none, 1, 1, none]
+  expect fit(design).crowded_edges() == [1]
+}
+
+test "a radius comes back exactly when there's room" {
+  var design = card([0, 80.07, 33.33, 0])
+  expect fit(design).corners[1].radius() < 80.0
+  design.move(2, Spot { x: 200, y: 500 })
+  expect fit(design).corners.map(corner => corner.radius()) == [0.0, 80.07, 33.33, 0.0]
+}
+
+test "a triangle with huge radii becomes its incircle" {
+  expect radii(shape([(0, 0, 999), (400, 0, 999), (0, 300, 999)])) == [100.0, 100.0, 100.0]
+}
+
+test "arcs that fit exactly aren't squeezed" {
+  expect fit(card([50, 50, 50, 50])).crowded_edges().is_empty()
+  expect fit(shape([(0, 0, 100), (400, 0, 100), (0, 300, 100)])).crowded_edges().is_empty()
+  expect fit(card([50, 50, 50, 50.01])).crowded_edges() == [3]
+}
+
+test "an inward corner is inward whichever way the polygon runs" {
+  clockwise = shape([(0, 0, 5), (50, 40, 5), (100, 0, 5), (50, 100, 5)])
+  counterclockwise = shape([(100, 0, 5), (50, 40, 5), (0, 0, 5), (50, 100, 5)])
+  bends = fit(each(clockwise, counterclockwise)).corners.map(corner => corner.bend)
+  expect bends == [:outward, :inward, :outward, :outward]
+}
+
+test "straight and folded corners take no room" {
+  design = shape([(0, 0, 9), (50, 0, 999), (200, 0, 999), (100, 0, 0), (0, 100, 9)])
+  expect radii(design) == [9.0, 0.0, 0.0, 0.0, 9.0]
+  expect fit(design).tangles().has(Point(200, 0))
+}
+
+test "the sharpest corner can ask for the largest radius" {
+  expect radii(shape([(-10_000, 0, 10_000), (10_000, -1.01, 0), (10_000, 1.01, 0)]))[0] == 1.01
+}
+
+test "an arc that cuts across a notch is a tangle" {
+  thin = shape([(0, 0, 100), (200, 0, 0), (200, 10, 0), (10, 10, 0), (10, 200, 0), (0, 200, 0)])
+  expect fit(thin).tangles().size == 2
+}
+
+test "arcs are tangent to their edges, never overlap, and join up" (corners: [Scribble; 6]) {
+  outline = fit(scribble(corners) else return)
+  pieces = outline.pieces()
+  for index, edge in outline.edges {
+    (first, line, second) = (pieces[2 * index], pieces[2 * index + 1], pieces[(2 * index + 2) % 12])
+    expect (second.start() - first.end()).dot(edge.heading) > -1e-9
+    expect first.end().distance_to(line.start()) < 1e-9
+    expect line.end().distance_to(second.start()) < 1e-9
+    for piece in [first, second] {
+      :arc(arc) = piece else panic("a corner isn't an arc")
+      expect (arc.center - edge.from).cross(edge.heading).abs().is_near(arc.radius, 1e-9)
+    }
+  }
+}
+
+test "a radius is as asked, unless the edge that it names is full" (corners: [Scribble; 6]) {
+  outline = fit(scribble(corners) else return)
+  for index, corner in outline.corners {
+    if corner.squeeze is some(squeeze) {
+      expect corner.radius() < F64(corners[index].radius)
+      expect outline.pieces()[2 * squeeze.edge + 1].length() < 1e-5
+    } else if corner.can_be_rounded() {
+      expect corner.radius() == F64(corners[index].radius)
+    }
+  }
+}
+
+test "it doesn't matter which way the corners are listed" (corners: [Scribble; 6]) {
+  forward = fit(scribble(corners) else return).corners
+  backward = fit(scribble(corners.reversed()) else return).corners.reversed()
+  for index, corner in forward { expect corner.reach().is_near(backward[index].reach(), 1e-4) }
+}
