@@ -3,10 +3,13 @@ import ./piece { Arc, Line, Piece }
 import ./point { Bounds, Point }
 
 // Pieces that come this close are touching.
-const touching = 1e-6
+const touching = 1e-8
 
 // A path isn't crossing itself where it has gone less than this far in between, as at a joint.
-const shortest_loop = 0.05
+const shortest_loop = 1e-4
+
+// Crossings that are closer together than this are reported as one.
+const same_crossing = 0.5
 
 // A point of a path, given as one of its pieces and a fraction of the way along that.
 pub data Place { index: Int, fraction: F64 }
@@ -41,7 +44,7 @@ pub fn self_crossings(path: [Piece]) -> List<Point> {
   for meeting in meetings(path) {
     apart = distance_along(meeting.later, starts) - distance_along(meeting.earlier, starts)
     if min(apart, starts[path.size] - apart) < shortest_loop { continue }
-    if found.all(point => point.distance_to(meeting.point) > shortest_loop) {
+    if found.all(point => point.distance_to(meeting.point) > same_crossing) {
       found.push(meeting.point)
     }
   }
@@ -93,4 +96,12 @@ fn chord_ends(arc: Arc, middle: Point, heading: Point) -> List<Point> {
   from_center = middle - arc.center
   half = max(arc.radius * arc.radius - from_center.dot(from_center), 0.0).sqrt()
   [middle - heading * half, middle + heading * half]
+}
+
+// A closed path that has been searched for crossings, and has none.
+pub type SimplePath { pub readonly pieces: List<Piece> }
+  claim self_crossings(@pieces).is_empty()
+
+pub fn SimplePath.of(take pieces: List<Piece>) -> SimplePath? {
+  if self_crossings(pieces).is_empty() { SimplePath { pieces } } else { none }
 }

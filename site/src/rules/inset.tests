@@ -1,0 +1,168 @@
+import ./design { Design }
+import ./outline { fit }
+import ./samples { Scribble, card, scribble, shape, star }
+
+fn inset(design: Design) -> Inset { inset_of(fit(design), design.border) }
+
+fn pieces(design: Design) -> List<Piece> {
+  :sound(path) = inset(design) else panic("the inset isn't sound")
+  path.pieces
+}
+
+fn rounded(point: Point) -> (F64, F64) { (point.x.round_to(3), point.y.round_to(3)) }
+
+fn joints(design: Design) -> List<(F64, F64)> {
+  pieces(design).map(piece => rounded(piece.start()))
+}
+
+fn radii(design: Design) -> List<F64> {
+  pieces(design).filter_map(piece => if piece is :arc(arc) { arc.radius.round_to(3) } else { none })
+}
+
+fn cause(design: Design) -> Cause? {
+  if inset(design) is :flagged(flaw) { flaw.cause } else { none }
+}
+
+// Two lobes with a neck between them that's 40 across.
+fn hourglass(border: Distance) -> Design {
+  shape([(0, 0, 0), (200, 0, 0), (120, 150, 0), (200, 300, 0), (0, 300, 0), (80, 150, 0)], border)
+}
+
+// A square with an arm on top that's 20 across.
+fn chimney(border: Distance) -> Design {
+  shape([(0, -50, 0), (20, -50, 0), (20, 0, 0), (200, 0, 0), (200, 200, 0), (0, 200, 0)], border)
+}
+
+test "an outward arc loses the border's width, and one that's too tight becomes a point" {
+  design = card([30, 10, 4, 0], border: 10)
+  expect radii(design) == [20.0]
+  expect joints(design) == [(10, 30), (30, 10), (190, 10), (190, 90), (10, 90)]
+}
+
+test "an inward corner gains the border's width, even if it's sharp" {
+  expect radii(chimney(6)) == [6.0]
+}
+
+test "the inset is inside a polygon that runs counterclockwise" {
+  design = shape([(0, 0, 0), (0, 300, 0), (400, 0, 0)], border: 10)
+  expect joints(design) == [(10, 10), (10, 280), (370, 10)]
+}
+
+test "a small chamfer is swallowed by the point" {
+  design = shape([(5, 0, 0), (200, 0, 0), (200, 100, 0), (0, 100, 0), (0, 5, 0)], border: 20)
+  expect joints(design) == [(20, 20), (180, 20), (180, 80), (20, 80)]
+}
+
+test "a point can be made with an arc that has taken the whole edge" {
+  // The arc has its center at (100, 100) and a radius of 90, and meets the line y = 90.
+  expect joints(card([0, 100, 0, 0], border: 10)).has((189.443, 90))
+}
+
+test "a neck is flagged from the moment that its sides touch" {
+  expect cause(hourglass(19.99)) is none
+  expect cause(hourglass(20)) == :crosses_itself
+  :flagged(flaw) = inset(hourglass(25)) else panic("it isn't flagged")
+
+  // The sides slope by 8 in 15, so they cross (25 * 17 - 20 * 15) / 8 above and below the neck.
+  marks = flaw.marks.map(rounded)
+  expect marks.size == 2 and marks.has((100, 134.375)) and marks.has((100, 165.625))
+}
+
+test "an arm that's too thin for both of its borders is flagged" {
+  expect cause(chimney(9.99)) is none
+  expect cause(chimney(each(10, 10.01, 30))) == :crosses_itself
+}
+
+test "an inset that has turned inside out is flagged" {
+  expect cause(card([0, 0, 0, 0], border: each(50.01, 150, 10_000))) == :no_room
+  expect cause(card([0, 0, 0, 0], border: 50)) == :crosses_itself
+}
+
+test "a tangled outline has no inside, and no border needs no flag" {
+  expect cause(shape([(0, 0, 0), (99, 99, 0), (99, 0, 0), (0, 99, 0)], 1)) == :tangled_outline
+  expect inset(card([9, 9, 9, 9])) is :off
+}
+
+test "narrowing finds the limit" { expect narrow_to_fit(fit(hourglass(0)), 60) == 19.99 }
+
+test "a triangle has an inset until the border reaches its incircle" (
+  corners: [Scribble; 3],
+  border: u8,
+) {
+  design = scribble(corners, border) else return
+  edges = fit(design).edges
+  twice_area = (edges[1].from - edges[0].from).cross(edges[2].from - edges[0].from).abs()
+  inradius = twice_area / edges.sum(edge => edge.length)
+
+  // An arc that's larger than the incircle cuts into it.
+  is_whole = fit(design).corners.all(corner => corner.radius() <= inradius)
+  if is_whole and F64(border) < inradius - 0.1 { expect cause(design) is none }
+  if F64(border) > inradius + 0.1 { expect cause(design) is not none }
+}
+
+// The checks below use short chords in place of arcs, and none of the inset's own geometry.
+fn chords(path: [Piece], per_arc: Int) -> List<(Point, Point)> {
+  path.filter(piece => piece.length() > 1e-9).flat_map(piece => {
+    count = if piece is :arc(_) { per_arc } else { 1 }
+    List.filled_by(count, i => (piece.at(F64(i) / F64(count)), piece.at(F64(i + 1) / F64(count))))
+  })
+}
+
+// How far inside the chords a point is, which is negative if it's outside.
+fn depth(point: Point, path: [(Point, Point)]) -> F64 {
+  var nearest = F64.infinity(), winding = 0.0
+  for (a, b) in path {
+    along = ((point - a).dot(b - a) / (b - a).dot(b - a)).clamp(0.0, 1.0)
+    nearest = min(nearest, point.distance_to(a + (b - a) * along))
+    winding += (a - point).turn_to(b - point)
+  }
+
+  if winding.abs() > pi { nearest } else { -nearest }
+}
+
+fn straddles(line: (Point, Point), other: (Point, Point)) -> Bool {
+  heading = line.0.direction_to(line.1)
+  (a, b) = (heading.cross(other.0 - line.0), heading.cross(other.1 - line.0))
+  min(a, b) < -0.01 and max(a, b) > 0.01
+}
+
+fn check_if_sound(design: Design) {
+  :sound(path) = inset(design) else return
+  (outer, inner) = (chords(fit(design).pieces(), 64), chords(path.pieces, 16))
+  for index, piece in path.pieces {
+    expect piece.end().distance_to(path.pieces[(index + 1) % path.pieces.size].start()) <= 0.01
+    for fraction in [0.0, 0.3, 0.8] {
+      expect depth(piece.at(fraction), outer).is_near(F64(design.border), 0.1)
+    }
+  }
+
+  expect not inner.any(a => inner.any(b => straddles(a, b) and straddles(b, a)))
+}
+
+test "a sound inset is closed, even and uncrossed" (corners: [Scribble; 7], border: u8) {
+  set_time_limit(120s)
+  check_if_sound(star(corners, border % 64) else return)
+}
+
+test "so is that of any polygon at all" (corners: [Scribble; 5], border: u8) {
+  set_time_limit(120s)
+  check_if_sound(scribble(corners, border % 64) else return)
+}
+
+test "a thin border is never flagged in a roomy shape" (corners: [Scribble; 8], border: u8) {
+  gentle = corners.map(corner => Scribble { ..corner, radius: corner.radius % 20 })
+  expect cause(star(gentle, border % 20) else return) is none
+}
+
+test "a corner that's very nearly straight doesn't upset it" (rise: i8, radius: u8, border: u8) {
+  bump = Pixels.units(Int(rise))
+  design = shape(
+    [(0, 0, 9999), (3000, bump, Pixels(radius)), (9000, 0, 5), (4000, 9000, 0)],
+    Pixels(border),
+  )
+  expect cause(design) is none
+}
+
+test "an overshoot that's too small to see is still trimmed" {
+  expect cause(shape([(0, 0, 9999), (3000, -1.01, 0), (9000, 0, 5), (4000, 9000, 0)], 2)) is none
+}
