@@ -1,0 +1,35 @@
+// The surface where the shape is drawn and dragged.
+import ../state/camera
+import ../state/editor
+import ./shape { Shape }
+
+pub view Stage() {
+  live place = camera.placement
+
+  <section class="stage" aria-label="Drawing">
+    <svg id="stage" role="img" aria-label="The shape">
+      <Grid/>
+      <g transform="translate({@place.x} {@place.y}) scale({@place.scale})">
+        <Shape drawing={editor.finished}/>
+      </g>
+    </svg>
+  </section>
+}
+
+// The dots are 10 pixels apart, or a power of two times that if they'd be too dense or too sparse.
+view Grid() {
+  live place = camera.placement
+  live gap = 10.0 * @place.scale * (1.6 / @place.scale).log2().ceil().exp2()
+
+  <pattern
+    id="dots"
+    patternUnits="userSpaceOnUse"
+    x={@place.x - 1.0}
+    y={@place.y - 1.0}
+    width={@gap}
+    height={@gap}
+  >
+    <circle class="dot" cx="1" cy="1" r="1"/>
+  </pattern>
+  <rect width="100%" height="100%" fill="url(#dots)"/>
+}
