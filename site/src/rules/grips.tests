@@ -1,0 +1,30 @@
+import ./design { Pixels }
+import ./outline { fit }
+import ./samples { card }
+
+test "a press finds the nearest handle, or else an edge" {
+  outline = fit(card([30, 0, 0, 0]))
+  expect grip_at(Point(2, 2), outline, 2, 12, 0) == Grip.vertex(0)
+  expect grip_at(Point(31, 33), outline, 2, 12, 0) == Grip.radius(0)
+  expect grip_at(Point(193, 7), outline, 2, 12, 0) == Grip.radius(1)
+  expect grip_at(Point(100, 99), outline, 2, 12, 0) == Grip.midpoint(2)
+  expect grip_at(Point(60, 99), outline, 2, 12, 0) == Grip.edge(2)
+  expect grip_at(Point(60, 90), outline, 2, 12, 0) is none
+}
+
+test "of two handles on one spot, the selected corner's is grabbed" {
+  selected = each(0, 3)
+  expect grip_at(Point(50, 50), fit(card([50, 50, 50, 50])), 1, 12, selected)
+    == Grip.radius(selected)
+}
+
+test "a handle's place stands for its radius" (radius: u8) {
+  corner = fit(card([Pixels(radius), 0, 0, 0])).corners[0]
+  expect radius_at(radius_handle(corner, 1.5, is_held: true), corner, 1.5)
+    .is_near(F64(radius), 1e-9)
+}
+
+test "the handle of a huge request stays within reach" {
+  corner = fit(card([9999, 0, 0, 0])).corners[0]
+  expect radius_handle(corner, 1).distance_to(Point(100, 100)).is_near(70.0, 1e-4)
+}
