@@ -1,7 +1,9 @@
+import widgets/toasts
 import ./views/stage { Stage }
 
 view Page() {
   <main class="studio">
     <Stage/>
+    <toasts.ToastList/>
   </main>
 }

@@ -1,6 +1,6 @@
 // Which part of the plane the stage shows.
 import page
-import extra/gestures { Placement }
+import extra/gestures { Motion, Placement }
 import ../rules/point { Bounds, Point }
 import ./editor
 
@@ -9,8 +9,26 @@ const max_scale = 200.0
 
 pub var placement = Placement {}
 
+// Once someone has chosen their own view, a resized window leaves it alone.
+var is_steered = false
+
 pub fn on_screen(point: Point) -> Point {
   point * @placement.scale + Point(@placement.x, @placement.y)
+}
+
+pub fn point_under(event: PointerEvent) -> Point {
+  (x, y) = @placement.point_under(event.x, event.y)
+  Point(x, y)
+}
+
+pub fn follow(motion: Motion) {
+  @placement.follow(motion, min_scale: min_scale, max_scale: max_scale)
+  @is_steered = true
+}
+
+pub fn zoom(factor: F64) {
+  size = stage_size() else return
+  follow(Motion { x: size.x / 2.0, y: size.y / 2.0, scale: factor })
 }
 
 fn stage_size() -> Point? {
@@ -19,17 +37,18 @@ fn stage_size() -> Point? {
 
 pub fn frame_shape() {
   size = stage_size() else return
-  bounds = Bounds.around(editor.design.points())
+  bounds = Bounds.around(editor.current.points())
   room = size - min(size.x, size.y) * 0.24
   scale = min(room.x / bounds.extent().x, room.y / bounds.extent().y).clamp(min_scale, max_scale)
   origin = size / 2.0 - bounds.middle() * scale
   @placement = Placement { x: origin.x, y: origin.y, scale }
+  @is_steered = false
 }
 
 task follow_window {
   loop {
     await next_draw()
-    frame_shape()
+    if not @is_steered { frame_shape() }
     await Window.wait_for(["resize"])
   }
 }

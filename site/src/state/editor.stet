@@ -1,11 +1,74 @@
 // The design that's being edited, and all that follows from it.
+import widgets/toasts
+import ../rules/design { Design }
+import ../rules/drag { Drag, Snap }
 import ../rules/drawing { Drawing }
 import ../rules/inset { inset_of }
 import ../rules/outline { fit }
+import ../rules/point { Point }
 import ../rules/presets
 
-pub var design = presets.all[0].design
+var kept = presets.all[0].design
 
-pub live fitted = fit(@design)
-pub live border = inset_of(@fitted, @design.border)
+// A gesture works on a draft, so one that's interrupted leaves nothing behind.
+var draft: Design? = none
+pub var held: Drag? = none
+
+// The first screen opens on a corner that has a rival.
+var chosen = 1
+
+pub live current = @draft else @kept
+pub live fitted = fit(@current)
+pub live border = inset_of(@fitted, @current.border)
 pub live finished = Drawing(@fitted, @border)
+pub live tangles = @fitted.tangles()
+pub live trouble_spots = if @border is :flagged(flaw) { @tangles + flaw.marks } else { @tangles }
+pub live selected = min(@chosen, @current.vertices.size - 1)
+
+pub fn select(index: Int) { @chosen = index }
+
+pub fn grab(drag: Drag) {
+  abandon()
+  match drag.grip {
+    :vertex(index) | :radius(index) => select(index)
+    :edge(_) => {}
+    :midpoint(edge) => {
+      @draft = changed(it => it.split_edge(edge)) else return
+      select(edge + 1)
+    }
+  }
+
+  @held = drag
+}
+
+pub fn drag_to(pointer: Point, snap: Snap) {
+  drag = @held else return
+  var next = @kept
+
+  // A vertex that's dragged onto its neighbor just waits where it last was.
+  drag.apply(edit next, pointer, snap) catch _ { return }
+  @draft = next
+}
+
+pub fn let_go() { keep(@current) }
+
+pub fn abandon() {
+  @draft = none
+  @held = none
+}
+
+pub fn keep(take next: Design) {
+  abandon()
+  @kept = next
+}
+
+// Returns the design with a change made to it, or else says why it can't be.
+fn changed(make_change: fn(edit Design) fails design.Refusal) -> Design? {
+  var next = @kept
+  make_change(edit next) catch refusal {
+    toasts.show(refusal.message, kind: :warning)
+    return none
+  }
+
+  next
+}

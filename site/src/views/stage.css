@@ -9,6 +9,12 @@
   inset: 0;
   width: 100%;
   height: 100%;
+  touch-action: none;
+  user-select: none;
+  outline-offset: -2px;
 }
+
+.on-grip { cursor: grab }
+.dragging { cursor: grabbing }
 
 .dot { fill: var(--paper-dot) }

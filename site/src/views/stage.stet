@@ -1,17 +1,36 @@
 // The surface where the shape is drawn and dragged.
+import extra/gestures
 import ../state/camera
 import ../state/editor
+import ../state/pointer
+import ./guides { Guides }
+import ./handles { Handles }
 import ./shape { Shape }
 
 pub view Stage() {
   live place = camera.placement
 
   <section class="stage" aria-label="Drawing">
-    <svg id="stage" role="img" aria-label="The shape">
+    <svg
+      id="stage"
+      role="application"
+      aria-label="The shape"
+      tabindex="0"
+      class.on-grip={pointer.hovered is not none}
+      class.dragging={editor.held is not none}
+      on.pointerdown={pointer.press(event)}
+      on.pointermove={pointer.move(event)}
+      on.pointerup={pointer.lift(event)}
+      on.pointercancel={pointer.cancel(event)}
+      on.pointerleave={pointer.leave()}
+      on.wheel.prevent={camera.follow(gestures.wheel(event))}
+    >
       <Grid/>
-      <g transform="translate({@place.x} {@place.y}) scale({@place.scale})">
+      <g id="plane" transform="translate({@place.x} {@place.y}) scale({@place.scale})">
         <Shape drawing={editor.finished}/>
+        <Guides/>
       </g>
+      <Handles/>
     </svg>
   </section>
 }

@@ -1,0 +1,41 @@
+// Steps and questions for the page tests. Positions are in the design's own coordinates.
+import test_tabs { BrowserTab, css }
+
+pub const stage = css("#stage")
+
+// The stage's offset and scale, read from what it draws.
+pub fn placement(tab: BrowserTab) -> List<F64> {
+  transform = tab.attribute(css("#plane"), "transform") else panic("there's no transform")
+  transform.replace("(", " ").replace(")", " ").words().list().filter_map(word => word.to_float())
+}
+
+pub fn on_screen(tab: BrowserTab, x: F64, y: F64) -> (F64, F64) {
+  [left, top, scale] = placement(tab) else panic("the transform can't be read")
+  (left + x * scale, top + y * scale)
+}
+
+pub fn point(tab: BrowserTab, x: F64, y: F64) {
+  at = on_screen(tab, x, y)
+  tab.point_at(stage, at.0, at.1)
+}
+
+// Starts a drag, and doesn't let go.
+pub fn hold(tab: BrowserTab, from: (F64, F64), to: (F64, F64)) {
+  point(tab, from.0, from.1)
+  tab.pointer_down()
+  point(tab, to.0, to.1)
+}
+
+pub fn drag(tab: BrowserTab, from: (F64, F64), to: (F64, F64)) {
+  hold(tab, from, to)
+  tab.pointer_up()
+}
+
+pub fn path(tab: BrowserTab, class: Str) -> Text {
+  tab.attribute(css("#stage .{class}"), "d") else panic("there's no path")
+}
+
+// What's written beside the radius handles.
+pub fn radii(tab: BrowserTab) -> List<Text> { tab.texts(css("#stage .radius text")) }
+
+pub const first_radii: List<Text> = ["40", "48 of 72", "32 of 48", "32", "64", "64"]

@@ -1,0 +1,36 @@
+// The construction lines over the shape, in the design's own coordinates.
+import ../rules/corner { Corner }
+import ../rules/path_data { loose_path }
+import ../state/editor
+import ../state/pointer
+
+pub view Guides() {
+  live crowded = editor.fitted.crowded_edges()
+
+  if editor.border is :flagged(flaw) {
+    <path class="intact" d={loose_path(flaw.intact)}/>
+    <path class="broken" d={loose_path(flaw.broken)}/>
+  }
+  for index, edge in editor.fitted.edges key index {
+    <path
+      class="edge"
+      class.crowded={@crowded.has(index)}
+      class.hovered={pointer.hovered == :edge(index)}
+      d={loose_path([:line(edge)])}
+    />
+  }
+  <Construction corner={editor.fitted.corners[editor.selected]}/>
+}
+
+// The circle that a corner's arc is part of, and the arc that it asked for if that didn't fit.
+view Construction(corner: Corner) {
+  piece = corner.arc(corner.radius())
+
+  if piece is :arc(arc) {
+    <circle class="compass" cx={arc.center.x} cy={arc.center.y} r={arc.radius}/>
+  }
+  if corner.squeeze is not none {
+    <path class="asked" d={loose_path([corner.arc(F64(corner.asked))])}/>
+  }
+  <path class="chosen" d={loose_path([piece])}/>
+}

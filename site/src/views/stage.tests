@@ -1,0 +1,75 @@
+import test_tabs { css, open_tab }
+import ../driver { drag, first_radii, hold, on_screen, path, placement, point, radii, stage }
+
+with test_tabs
+
+test "the short edge is marked, with the arc that its corner asked for" {
+  tab = open_tab("/")
+  expect radii(tab) == first_radii
+  expect path(tab, "crowded") == "M220 0 L220 80"
+  expect path(tab, "asked") == "M148 0 A72 72 0 0 1 220 72"
+}
+
+test "radii come back as an edge is made longer, and shrink as it's made shorter" {
+  tab = open_tab("/")
+  hold(tab, (300, 80), (300, 120))
+  expect radii(tab)[1..3] == ["72", "48"]
+  expect tab.count(css(".crowded")) == 0
+  point(tab, 300, 30)
+  tab.pointer_up()
+  expect radii(tab)[1..3] == ["18 of 72", "12 of 48"]
+}
+
+test "a vertex follows the pointer, and stops short of its neighbor" {
+  tab = open_tab("/")
+  hold(tab, (220, 80), (222, 40))
+  expect path(tab, "crowded") == "M220 0 L220 40"
+  point(tab, 220, 0)
+  tab.pointer_up()
+  expect path(tab, "crowded") == "M220 0 L220 40"
+  expect tab.texts(css(".vertex.selected")) == ["C"]
+}
+
+test "pulling an inward corner's handle takes room from its rival" {
+  tab = open_tab("/")
+  drag(tab, (268, 32), (292, 8))
+  expect radii(tab)[1..3] == ["40 of 72", "40 of 72"]
+}
+
+test "a shaky click selects a corner without changing it" {
+  tab = open_tab("/")
+  drag(tab, (40, 40), (41, 41))
+  expect radii(tab) == first_radii
+  expect tab.texts(css(".vertex.selected")) == ["A"]
+}
+
+test "a new corner is pulled out of the middle of an edge" {
+  tab = open_tab("/")
+  drag(tab, (240, 340), (240, 280))
+  expect tab.texts(css(".vertex")) == ["A", "B", "C", "D", "E", "F", "G"]
+  expect tab.texts(css(".vertex.selected")) == ["F"]
+  expect tab.count(css(`.edge[d="M480 340 L240 280"]`)) == 1
+}
+
+test "dragging the background pans, and leaves the shape alone" {
+  tab = open_tab("/")
+  (before, outline) = (placement(tab), path(tab, "outer"))
+  drag(tab, (240, 200), (290, 200))
+  expect placement(tab)[0].is_near(before[0] + 50.0 * before[2], 1.0)
+  expect path(tab, "outer") == outline
+}
+
+test "a touch that's interrupted, or becomes a pinch, changes nothing" {
+  tab = open_tab("/")
+  (from, to) = (on_screen(tab, 40, 40), on_screen(tab, 90, 90))
+  tab.finger_down(stage, from.0, from.1)
+  tab.finger_move(stage, to.0, to.1)
+  expect radii(tab)[0] == "90"
+  if each(true, false) {
+    tab.cancel_touch()
+  } else {
+    tab.finger_down(stage, to.0, to.1 + 200.0, finger: 2)
+  }
+
+  expect radii(tab) == first_radii
+}
