@@ -24,9 +24,23 @@
   height: 100dvh;
 }
 
+.panel {
+  grid-area: panel;
+  width: 23rem;
+  overflow-y: auto;
+  border-inline-start: 1px solid var(--border);
+  font-variant-numeric: tabular-nums;
+}
+
+.panel > section { gap: 0.625rem; padding: 0.875rem 1.125rem }
+.panel > section + section { border-top: 1px solid var(--border) }
+.panel h2 { font-size: 1rem }
+
 @media (max-width: 56rem) {
   .studio {
     grid-template: "top" auto "shapes" auto "stage" max(18rem, 48svh) "panel" auto / minmax(0, 1fr);
     height: auto;
   }
+
+  .panel { width: auto; border-inline-start: 0; border-top: 1px solid var(--border) }
 }

@@ -1,9 +1,17 @@
 import widgets/toasts
+import widgets/tooltips
+import ./views/border_panel { BorderPanel }
+import ./views/corner_panel { CornerPanel }
 import ./views/stage { Stage }
 
 view Page() {
   <main class="studio">
     <Stage/>
+    <aside class="panel">
+      <CornerPanel/>
+      <BorderPanel/>
+    </aside>
     <toasts.ToastList/>
+    <tooltips.Tooltips/>
   </main>
 }

@@ -1,5 +1,5 @@
 // Steps and questions for the page tests. Positions are in the design's own coordinates.
-import test_tabs { BrowserTab, css }
+import test_tabs { BrowserTab, css, role }
 
 pub const stage = css("#stage")
 
@@ -39,3 +39,8 @@ pub fn path(tab: BrowserTab, class: Str) -> Text {
 pub fn radii(tab: BrowserTab) -> List<Text> { tab.texts(css("#stage .radius text")) }
 
 pub const first_radii: List<Text> = ["40", "48 of 72", "32 of 48", "32", "64", "64"]
+
+pub fn enter(tab: BrowserTab, field: Str, text: Str) {
+  tab.type(role(:field, field), text)
+  tab.press("enter")
+}

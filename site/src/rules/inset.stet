@@ -17,7 +17,12 @@ const noise = 1e-9
 const widest_gap = 0.01
 
 pub type Inset = off | sound(SimplePath) | flagged(Flaw)
-pub type Cause = crosses_itself | no_room | tangled_outline
+
+pub table Cause   | message: Str {
+  crosses_itself  | "The border would cross itself."
+  no_room         | "The border is too wide for this shape."
+  tangled_outline | "The outline crosses itself."
+}
 
 // `intact` and `broken` are the parts of the inset that do and don't fit.
 pub data Flaw {

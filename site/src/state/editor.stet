@@ -1,6 +1,6 @@
 // The design that's being edited, and all that follows from it.
 import widgets/toasts
-import ../rules/design { Design }
+import ../rules/design { Design, Refusal, Spot }
 import ../rules/drag { Drag, Snap }
 import ../rules/drawing { Drawing }
 import ../rules/inset { inset_of }
@@ -27,6 +27,8 @@ pub live selected = min(@chosen, @current.vertices.size - 1)
 
 pub fn select(index: Int) { @chosen = index }
 
+pub fn select_next(step: Int) { select((@selected + step).floor_mod(@current.vertices.size)) }
+
 pub fn grab(drag: Drag) {
   abandon()
   match drag.grip {
@@ -50,7 +52,25 @@ pub fn drag_to(pointer: Point, snap: Snap) {
   @draft = next
 }
 
+// Shows a change without keeping it yet, as a slider does until it's let go.
+pub fn preview(make_change: fn(edit Design) fails Refusal) {
+  @held = none
+  @draft = changed(make_change)
+}
+
 pub fn let_go() { keep(@current) }
+
+pub fn change(make_change: fn(edit Design) fails Refusal) { keep(changed(make_change) else return) }
+
+pub fn move_selected(spot: Spot) { change(it => it.move(@selected, spot)) }
+
+pub fn remove_selected() { change(it => it.remove(@selected)) }
+
+pub fn add_after_selected() {
+  edge = @selected
+  keep(changed(it => it.split_edge(edge)) else return)
+  select(edge + 1)
+}
 
 pub fn abandon() {
   @draft = none
@@ -63,7 +83,7 @@ pub fn keep(take next: Design) {
 }
 
 // Returns the design with a change made to it, or else says why it can't be.
-fn changed(make_change: fn(edit Design) fails design.Refusal) -> Design? {
+fn changed(make_change: fn(edit Design) fails Refusal) -> Design? {
   var next = @kept
   make_change(edit next) catch refusal {
     toasts.show(refusal.message, kind: :warning)

@@ -22,15 +22,13 @@ pub view Guides() {
   <Construction corner={editor.fitted.corners[editor.selected]}/>
 }
 
-// The circle that a corner's arc is part of, and the arc that it asked for if that didn't fit.
+// The circle that a corner asked for, and the arc that it got.
 view Construction(corner: Corner) {
-  piece = corner.arc(corner.radius())
+  asked = corner.arc(F64(corner.asked))
 
-  if piece is :arc(arc) {
+  if corner.can_be_rounded() and asked is :arc(arc) {
     <circle class="compass" cx={arc.center.x} cy={arc.center.y} r={arc.radius}/>
   }
-  if corner.squeeze is not none {
-    <path class="asked" d={loose_path([corner.arc(F64(corner.asked))])}/>
-  }
-  <path class="chosen" d={loose_path([piece])}/>
+  if corner.squeeze is not none { <path class="asked" d={loose_path([asked])}/> }
+  <path class="chosen" d={loose_path([corner.arc(corner.radius())])}/>
 }

@@ -3,6 +3,7 @@ import extra/gestures
 import ../state/camera
 import ../state/editor
 import ../state/pointer
+import ./border_panel { Warning }
 import ./guides { Guides }
 import ./handles { Handles }
 import ./shape { Shape }
@@ -32,6 +33,7 @@ pub view Stage() {
       </g>
       <Handles/>
     </svg>
+    <Warning/>
   </section>
 }
 

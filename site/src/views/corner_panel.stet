@@ -1,0 +1,97 @@
+// The selected corner's numbers, and what became of its radius.
+import icons { Icon }
+import ../rules/corner { Corner }
+import ../rules/design { Spot }
+import ../rules/words { corner_name, edge_name, short }
+import ../state/editor
+import ./distance_field { DistanceField }
+import ./icon_button { IconButton }
+
+pub view CornerPanel() {
+  live chosen = editor.fitted.corners[editor.selected]
+
+  <section class="stack" aria-label="Selected corner">
+    <header class="row">
+      <h2>"Corner {corner_name(editor.selected)}"</h2>
+      <span class="muted angle">"{short(@chosen.degrees(), places: 1)}° {@chosen.bend.name}"</span>
+      <div class="end">
+        <IconButton
+          icon={icons.chevron_left}
+          label="Previous corner"
+          on.click={editor.select_next(-1)}
+        />
+        <IconButton
+          icon={icons.chevron_right}
+          label="Next corner"
+          on.click={editor.select_next(1)}
+        />
+      </div>
+    </header>
+    // The keys stop a half-typed number from being carried to another corner.
+    <DistanceField
+      key={editor.selected}
+      label="Radius"
+      distance={@chosen.asked}
+      range={0.5}
+      on.preview={editor.preview(it => it.set_radius(editor.selected, value))}
+    />
+    <Position key={editor.selected} spot={editor.current.vertices[editor.selected].spot}/>
+    <p class="verdict" class.squeezed={@chosen.squeeze is not none}>
+      {verdict(@chosen, editor.fitted.corners.size)}
+    </p>
+    <div class="row actions">
+      <button class="small" on.click={editor.change(it => it.set_every_radius(@chosen.asked))}>
+        "Same radius for all"
+      </button>
+      <button
+        class="small"
+        aria-label="Add a corner"
+        data-tip="Add a corner after this one"
+        on.click={editor.add_after_selected()}
+      >
+        <Icon name={icons.plus}/>"Add"
+      </button>
+      <button class="small" aria-label="Remove this corner" on.click={editor.remove_selected()}>
+        <Icon name={icons.minus}/>"Remove"
+      </button>
+    </div>
+  </section>
+}
+
+view Position(spot: Spot) {
+  <div class="position">
+    <span>"Position"</span>
+    <div class="input">
+      "X"
+      <input
+        aria-label="X position"
+        value={spot.x}
+        on.change={editor.move_selected(Spot { ..spot, x: value })}
+      />
+    </div>
+    <div class="input">
+      "Y"
+      <input
+        aria-label="Y position"
+        value={spot.y}
+        on.change={editor.move_selected(Spot { ..spot, y: value })}
+      />
+    </div>
+  </div>
+}
+
+fn verdict(corner: Corner, count: Int) -> Text {
+  if corner.squeeze is some(squeeze) {
+    return "Edge {edge_name(squeeze.edge, count)} only leaves room for {short(squeeze.radius)} px."
+  }
+
+  match corner.bend {
+    :straight => "It's in a straight line. Move it to round it."
+    :folded => "Its edges fold back, so no arc fits."
+    else => if corner.asked == 0 {
+      "It's a sharp corner."
+    } else {
+      "It has room for its whole radius."
+    }
+  }
+}

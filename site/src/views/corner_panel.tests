@@ -1,0 +1,61 @@
+import test_tabs { css, open_tab, role }
+import ../driver { drag, enter, first_radii, radii }
+
+with test_tabs
+
+test "an exact radius survives being squeezed" {
+  tab = open_tab("/")
+  enter(tab, "Radius", "111.97")
+  enter(tab, "Y position", "79")
+
+  // The edge is now 1 long, and B turns by 70.2°, so it gets 111.97 / (111.97 * tan 35.1° + 48).
+  expect tab.texts(css(".verdict")) == ["Edge B–C only leaves room for 0.88 px."]
+  expect tab.value(role(:field, "Radius")) == "111.97"
+  enter(tab, "Y position", "0")
+  tab.click("Next corner")
+  expect tab.texts(css(".angle")) == ["90° inward"]
+  drag(tab, (300, 80), (300, 200))
+  expect radii(tab)[1..3] == ["111.97", "48"]
+  expect tab.texts(css(".verdict")) == ["It has room for its whole radius."]
+}
+
+test "a radius that can't be kept exactly is refused" {
+  tab = open_tab("/")
+  for text in ["-5", "wide", "", "10001", "1.2345"] {
+    enter(tab, "Radius", text)
+    expect radii(tab) == first_radii
+  }
+}
+
+test "a number that's still being typed goes to its own corner" {
+  tab = open_tab("/")
+  tab.type(role(:field, "Radius"), "20")
+  drag(tab, (0, 0), (0, 0))
+  expect radii(tab)[..3] == ["40", "20", "48"]
+  expect tab.value(role(:field, "Radius")) == "40.00"
+}
+
+test "the slider's radius can be given to every corner" {
+  tab = open_tab("/")
+  tab.type("Radius slider", "50")
+  tab.click("Same radius for all")
+  expect radii(tab) == ["50", "40 of 50", "40 of 50", "50", "50", "50"]
+}
+
+test "a corner can't be typed onto its neighbor" {
+  tab = open_tab("/")
+  enter(tab, "X position", "0")
+  expect tab.is_visible("Two neighboring corners can't be on the same spot.")
+  expect tab.value("X position") == "220.00"
+}
+
+test "corners are added after the last one, and removed down to a triangle" {
+  tab = open_tab("/")
+  for _ in 0..2 { tab.click("Previous corner") }
+  tab.click("Add a corner")
+  expect tab.is_visible("Corner G") and tab.value("Y position") == "170.00"
+  expect tab.texts(css(".angle")) == ["180° straight"]
+  for _ in 0..5 { tab.click("Remove this corner") }
+  expect tab.texts(css(".vertex")) == ["A", "B", "C"]
+  expect tab.is_visible("A shape needs at least three corners.")
+}

@@ -1,0 +1,36 @@
+// A slider with a field beside it, for an exact number or one that's off the slider's scale.
+import ../rules/design { Distance, distance_near }
+import ../rules/point { Bounds }
+import ../state/editor
+
+// `range` is how far the slider goes, as a fraction of the shape's size.
+pub view DistanceField(label: Str, distance: Distance, range: F64, on.preview: Distance) {
+  live extent = Bounds.around(editor.current.points()).extent()
+  live most = (max(@extent.x, @extent.y) * range).ceil()
+
+  <div class="distance">
+    <span aria-hidden="true">{label}</span>
+    <input
+      type="range"
+      aria-label="{label} slider"
+      min="0"
+      max={@most}
+      step={if @most < 20.0 { 0.1 } else { 1.0 }}
+      value={F64(distance)}
+      on.input={on.preview(distance_near(value))}
+      on.change={editor.let_go()}
+    />
+    <div class="input">
+      <input
+        aria-label={label}
+        inputmode="decimal"
+        value={distance}
+        on.change={
+          on.preview(value)
+          editor.let_go()
+        }
+      />
+      "px"
+    </div>
+  </div>
+}
