@@ -2,6 +2,7 @@ import widgets/toasts
 import widgets/tooltips
 import ./views/border_panel { BorderPanel }
 import ./views/corner_panel { CornerPanel }
+import ./views/report { Report }
 import ./views/stage { Stage }
 
 view Page() {
@@ -10,6 +11,7 @@ view Page() {
     <aside class="panel">
       <CornerPanel/>
       <BorderPanel/>
+      <Report/>
     </aside>
     <toasts.ToastList/>
     <tooltips.Tooltips/>

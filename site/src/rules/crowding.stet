@@ -1,0 +1,53 @@
+// Explains how an edge that's too short has been shared.
+import ./outline { Outline }
+import ./ring { after }
+import ./words { corner_name, edge_name, short }
+
+pub data Crowding { key edge: Int, name: Text, length: F64, rivals: [Rival; 2] }
+
+// `wanted` and `given` are lengths of the edge, which only equal the radii at a right angle.
+pub data Rival { key corner: Int, wanted: F64, given: F64, outcome: Text }
+
+pub fn explain(outline: Outline) -> List<Crowding> {
+  count = outline.corners.size
+  outline.crowded_edges().map(edge => Crowding {
+    edge,
+    name: edge_name(edge, count),
+    length: outline.edges[edge].length,
+    rivals: [rival(outline, edge, edge), rival(outline, edge, after(edge, count))],
+  })
+}
+
+pub fn Crowding.wanted(self) -> F64 { @rivals[0].wanted + @rivals[1].wanted }
+
+pub fn Crowding.summary(self) -> Text {
+  "Edge {@name} is {short(@length)} px long, but its corners need {short(@wanted())}."
+}
+
+fn rival(outline: Outline, edge: Int, index: Int) -> Rival {
+  corner = outline.corners[index]
+  Rival {
+    corner: index,
+    wanted: corner.asked_reach(),
+    given: corner.reach(),
+    outcome: outcome(outline, edge, index),
+  }
+}
+
+fn outcome(outline: Outline, edge: Int, index: Int) -> Text {
+  corner = outline.corners[index]
+  squeeze = corner.squeeze else {
+    return if corner.radius() == 0.0 {
+      "has no arc, and takes none of it."
+    } else {
+      "keeps its radius of {short(corner.radius())}."
+    }
+  }
+
+  if squeeze.edge != edge {
+    return "is held to {short(squeeze.radius)} by edge {edge_name(squeeze.edge, outline.corners.size)}."
+  }
+
+  percent = 100.0 * squeeze.radius / F64(corner.asked)
+  "shrinks from {short(F64(corner.asked))} to {short(squeeze.radius)}, or {short(percent, places: 1)}%."
+}
