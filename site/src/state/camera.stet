@@ -45,6 +45,15 @@ pub fn frame_shape() {
   @is_steered = false
 }
 
+// Undo can bring back a shape that's somewhere else, or of quite another size.
+pub fn frame_if_lost() {
+  size = stage_size() else return
+  shown = Bounds.around(editor.current.points().map(point => on_screen(point)))
+  is_in_view = shown.is_within(0.0, Bounds { low: Point(0, 0), high: size })
+  is_well_sized = 0.25 < shown.extent().length() / size.length() < 1.0
+  if not is_in_view or not (is_well_sized or @is_steered) { frame_shape() }
+}
+
 task follow_window {
   loop {
     await next_draw()

@@ -1,4 +1,6 @@
 // The design that's being edited, and all that follows from it.
+import storage
+import extra/undo { History }
 import widgets/toasts
 import ../rules/design { Design, Refusal, Spot }
 import ../rules/drag { Drag, Snap }
@@ -8,7 +10,9 @@ import ../rules/outline { fit }
 import ../rules/point { Point }
 import ../rules/presets
 
-var kept = presets.all[0].design
+live saved = storage.slot("design", presets.all[0].design, on.outside_change: forget_history())
+live kept = @saved.value
+var history = History<Design>()
 
 // A gesture works on a draft, so one that's interrupted leaves nothing behind.
 var draft: Design? = none
@@ -23,6 +27,8 @@ pub live border = inset_of(@fitted, @current.border)
 pub live finished = Drawing(@fitted, @border)
 pub live tangles = @fitted.tangles()
 pub live trouble_spots = if @border is :flagged(flaw) { @tangles + flaw.marks } else { @tangles }
+pub live can_undo = @history.can_undo()
+pub live can_redo = @history.can_redo()
 pub live selected = min(@chosen, @current.vertices.size - 1)
 
 pub fn select(index: Int) { @chosen = index }
@@ -79,7 +85,27 @@ pub fn abandon() {
 
 pub fn keep(take next: Design) {
   abandon()
-  @kept = next
+  if next == @kept { return }
+  @history.record(@kept)
+  @saved.set(next)
+}
+
+pub fn go_back() {
+  abandon()
+  var earlier = copy @kept
+  if @history.undo(edit earlier) { @saved.set(earlier) }
+}
+
+pub fn go_forward() {
+  abandon()
+  var later = copy @kept
+  if @history.redo(edit later) { @saved.set(later) }
+}
+
+// Once another tab has changed the design, an undo here would erase its work.
+fn forget_history() {
+  abandon()
+  @history.clear()
 }
 
 // Returns the design with a change made to it, or else says why it can't be.

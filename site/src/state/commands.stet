@@ -1,0 +1,20 @@
+// The steps that involve both the design and the camera.
+import ../rules/design { Design }
+import ./camera
+import ./editor
+
+pub fn start_from(take design: Design) {
+  editor.keep(design)
+  editor.select(editor.fitted.corners.find_where(corner => corner.squeeze is not none) else 0)
+  camera.frame_shape()
+}
+
+pub fn undo() {
+  editor.go_back()
+  camera.frame_if_lost()
+}
+
+pub fn redo() {
+  editor.go_forward()
+  camera.frame_if_lost()
+}

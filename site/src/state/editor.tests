@@ -1,0 +1,66 @@
+import test_tabs { css, open_blank_tab, open_tab, role }
+import ../driver { drag, enter, first_radii, hold, point, radii }
+
+with test_tabs
+
+test "a whole drag is one step, and a click is none" {
+  tab = open_tab("/")
+  drag(tab, (40, 40), (40, 40))
+  expect tab.is_disabled("Undo")
+  hold(tab, (40, 40), (60, 60))
+  point(tab, 90, 90)
+  tab.pointer_up()
+  tab.click("Undo")
+  expect radii(tab) == first_radii and tab.is_disabled("Undo")
+  tab.click("Redo")
+  expect radii(tab)[0] == "90" and tab.is_disabled("Redo")
+}
+
+test "a whole slide is one step" {
+  tab = open_tab("/")
+  tab.point_at("Radius slider", 100, 8)
+  tab.pointer_down()
+  for x in [60.0, 30.0, 0.0] { tab.point_at("Radius slider", x, 8) }
+  expect radii(tab)[1] == "0"
+  tab.pointer_up()
+  tab.click("Undo")
+  expect radii(tab) == first_radii and tab.is_disabled("Undo")
+}
+
+test "starting from another shape can be undone" {
+  tab = open_tab("/")
+  enter(tab, "Radius", "5")
+  tab.click("Star")
+  expect tab.count(css(".vertex")) == 10
+  tab.click("Previous corner")
+  tab.click("Undo")
+  expect radii(tab) == ["40", "5", "48", "32", "64", "64"]
+}
+
+test "what's saved is the request, and not the radius that fitted" {
+  tab = open_tab("/")
+  enter(tab, "Radius", "9999.99")
+  tab.reload()
+  expect tab.value(role(:field, "Radius")) == "9999.99"
+}
+
+test "a change in another tab ends a drag here, and can't be undone from here" {
+  (tab, other) = (open_tab("/"), open_tab("/"))
+  enter(tab, "Width", "5")
+  hold(tab, (0, 340), (30, 300))
+  other.click("Remove this corner")
+  point(tab, 50, 280)
+  tab.pointer_up()
+  expect tab.count(css(".vertex")) == 5 and tab.count(css(`.edge[d="M0 340 L0 0"]`)) == 1
+  expect tab.is_disabled("Undo")
+}
+
+test "the page works with storage that's damaged or full" {
+  tab = open_blank_tab()
+  tab.store(:local, "design", `{"vertices":[],"border":1}`)
+  tab.visit("/")
+  expect radii(tab) == first_radii
+  tab.set_storage_full(true)
+  drag(tab, (40, 40), (90, 90))
+  expect radii(tab)[0] == "90"
+}
