@@ -62,7 +62,7 @@ view Position(spot: Spot) {
   <div class="position">
     <span>"Position"</span>
     <div class="input">
-      "X"
+      <span>"X"</span>
       <input
         aria-label="X position"
         value={spot.x}
@@ -70,7 +70,7 @@ view Position(spot: Spot) {
       />
     </div>
     <div class="input">
-      "Y"
+      <span>"Y"</span>
       <input
         aria-label="Y position"
         value={spot.y}

@@ -10,10 +10,10 @@ CornerRow is fields.Fields
 
 pub view CornerTable() {
   live columns = [
-    column("name", "Corner"),
-    column("asked", "Asked"),
-    column("fitted", "Fitted"),
-    column("edge", "Edge", sortable: false),
+    column("name", "Corner", width: 80),
+    column("asked", "Asked", width: 80),
+    column("fitted", "Fitted", width: 80),
+    column("edge", "Edge", sortable: false, width: 80),
   ]
   live table =
     data_table.table(rows_of(editor.fitted), row => "{row.index}", @columns, is_paged: false)

@@ -30,7 +30,7 @@ pub view DistanceField(label: Str, distance: Distance, range: F64, on.preview: D
           editor.let_go()
         }
       />
-      "px"
+      <span>"px"</span>
     </div>
   </div>
 }

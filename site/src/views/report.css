@@ -4,6 +4,7 @@
   border-radius: var(--radius);
 }
 
+p { margin: 0 }
 .summary { font-weight: 600 }
 
 .bars {

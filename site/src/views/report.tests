@@ -7,8 +7,8 @@ test "a short edge is explained in words and in bars, until there's room" {
   tab = open_tab("/")
   expect tab.texts(css(".short-edge p")) == [
     "Edge B–C is 80 px long, but its corners need 120.",
-    "Corner B shrinks from 72 to 48, or 66.7%.",
-    "Corner C shrinks from 48 to 32, or 66.7%.",
+    "Corner B shrinks from 72 to 48, keeping 66.7%.",
+    "Corner C shrinks from 48 to 32, keeping 66.7%.",
   ]
   whole = tab.bounding_box(css(".bar.wanted")).width
   lengths = tab.bounding_boxes(css(".bar span")).map(box => (120.0 * box.width / whole).round())
@@ -24,6 +24,7 @@ test "the table lists every corner, and selects the right one after a sort" {
   tab.click("All corners (6)")
   expect tab.texts(css("tbody tr:has(button)"))
     == ["A 40 40", "B 72 48 B–C", "C 48 32 B–C", "D 32 32", "E 64 64", "F 64 64"]
+  expect tab.bounding_box(css("table")).width <= tab.bounding_box(css(".panel")).width
   tab.click("Asked")
   tab.click("Select corner D")
   expect tab.value("X position") == "480.00" and tab.value("Y position") == "80.00"
