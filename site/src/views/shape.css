@@ -8,3 +8,5 @@ path {
 
 .bordered { fill: var(--shape-border) }
 .inner { stroke-width: 1 }
+
+svg { display: block; width: 100%; height: 100%; overflow: visible }

@@ -22,15 +22,14 @@ button {
 
 button:hover { background: var(--muted); color: var(--foreground) }
 
-svg {
+.picture {
   --shape-fill: var(--shape-border);
   width: 2.75rem;
   height: 2.5rem;
-  overflow: visible;
 }
 
 @media (max-width: 56rem) {
   .starters { flex-direction: row; gap: 0; padding: 0.125rem; border: 0 }
   button { flex: 1 0 auto; width: auto; padding: 0.375rem }
-  svg { width: 1.75rem; height: 1.5rem }
+  .picture { width: 1.75rem; height: 1.5rem }
 }

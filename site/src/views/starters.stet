@@ -3,7 +3,7 @@ import ../rules/drawing { Drawing }
 import ../rules/outline { fit }
 import ../rules/presets { Preset }
 import ../state/commands
-import ./shape { Shape }
+import ./shape { Thumbnail }
 
 pub view Starters() {
   <div class="starters" role="group" aria-label="Start from">
@@ -12,13 +12,8 @@ pub view Starters() {
 }
 
 view Starter(preset: Preset) {
-  picture = Drawing(fit(preset.design), :off)
-  (low, extent) = (picture.bounds.low, picture.bounds.extent())
-
   <button class="plain" on.click={commands.start_from(preset.design)}>
-    <svg viewBox="{low.x} {low.y} {extent.x} {extent.y}" aria-hidden="true">
-      <Shape drawing={picture}/>
-    </svg>
+    <span class="picture"><Thumbnail drawing={Drawing(fit(preset.design), :off)}/></span>
     {preset.name}
   </button>
 }

@@ -1,9 +1,9 @@
-import icons
+import icons { Icon }
 import ../state/commands
 import ../state/editor
 import ./icon_button { IconButton }
 
-pub view TopBar() {
+pub view TopBar(on.export) {
   <header class="top-bar">
     <img src="/icon.svg" alt="" width="28" height="28"/>
     <h1>"Rounded Corner Shaper"</h1>
@@ -19,5 +19,6 @@ pub view TopBar() {
       disabled={not editor.can_redo}
       on.click={commands.redo()}
     />
+    <button class="primary" on.click={on.export()}><Icon name={icons.download}/>"Export"</button>
   </header>
 }
