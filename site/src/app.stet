@@ -1,18 +1,19 @@
 import widgets/toasts
 import widgets/tooltips
+import ./state/keys
+import ./state/screen
 import ./views/border_panel { BorderPanel }
 import ./views/corner_panel { CornerPanel }
 import ./views/export_dialog { ExportDialog }
+import ./views/help_dialog { HelpDialog }
 import ./views/report { Report }
 import ./views/stage { Stage }
 import ./views/starters { Starters }
 import ./views/top_bar { TopBar }
 
 view Page() {
-  var is_exporting = false
-
-  <main class="studio">
-    <TopBar on.export={@is_exporting = true}/>
+  <main class="studio" on.keydown={keys.press(event)}>
+    <TopBar/>
     <Starters/>
     <Stage/>
     <aside class="panel">
@@ -20,7 +21,11 @@ view Page() {
       <BorderPanel/>
       <Report/>
     </aside>
-    if @is_exporting { <ExportDialog on.close={@is_exporting = false}/> }
+    match screen.sheet {
+      some(:export) => <ExportDialog on.close={screen.close()}/>
+      some(:help) => <HelpDialog on.close={screen.close()}/>
+      none => {}
+    }
     <toasts.ToastList/>
     <tooltips.Tooltips/>
   </main>

@@ -4,6 +4,7 @@ import ../rules/drag { Drag, Snap }
 import ../rules/grips { Grip, grip_at }
 import ./camera
 import ./editor
+import ./screen
 
 const mouse_reach = 13.0
 const finger_reach = 24.0
@@ -50,6 +51,7 @@ pub fn cancel(event: PointerEvent) {
 pub fn leave() { @hovered = none }
 
 fn grip_under(event: PointerEvent) -> Grip? {
+  if not screen.shows_handles { return none }
   reach = if event.touch { finger_reach } else { mouse_reach }
   grip_at(camera.point_under(event), editor.fitted, camera.placement.scale, reach, editor.selected)
 }

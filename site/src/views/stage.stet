@@ -2,11 +2,14 @@
 import extra/gestures
 import ../state/camera
 import ../state/editor
+import ../state/keys
 import ../state/pointer
+import ../state/screen
 import ./border_panel { Warning }
 import ./guides { Guides }
 import ./handles { Handles }
 import ./shape { Shape }
+import ./stage_bar { StageBar }
 
 pub view Stage() {
   live place = camera.placement
@@ -24,16 +27,18 @@ pub view Stage() {
       on.pointerup={pointer.lift(event)}
       on.pointercancel={pointer.cancel(event)}
       on.pointerleave={pointer.leave()}
+      on.keydown={keys.nudge(event)}
       on.wheel.prevent={camera.follow(gestures.wheel(event))}
     >
       <Grid/>
       <g id="plane" transform="translate({@place.x} {@place.y}) scale({@place.scale})">
         <Shape drawing={editor.finished}/>
-        <Guides/>
+        if screen.shows_handles { <Guides/> }
       </g>
-      <Handles/>
+      if screen.shows_handles { <Handles/> }
     </svg>
     <Warning/>
+    <StageBar/>
   </section>
 }
 

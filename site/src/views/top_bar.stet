@@ -1,9 +1,10 @@
 import icons { Icon }
 import ../state/commands
 import ../state/editor
+import ../state/screen
 import ./icon_button { IconButton }
 
-pub view TopBar(on.export) {
+pub view TopBar() {
   <header class="top-bar">
     <img src="/icon.svg" alt="" width="28" height="28"/>
     <h1>"Rounded Corner Shaper"</h1>
@@ -19,6 +20,9 @@ pub view TopBar(on.export) {
       disabled={not editor.can_redo}
       on.click={commands.redo()}
     />
-    <button class="primary" on.click={on.export()}><Icon name={icons.download}/>"Export"</button>
+    <IconButton icon={icons.info} label="Help" on.click={screen.open(:help)}/>
+    <button class="primary" on.click={screen.open(:export)}>
+      <Icon name={icons.download}/>"Export"
+    </button>
   </header>
 }

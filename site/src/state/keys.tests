@@ -1,0 +1,68 @@
+import test_tabs { css, open_tab, role }
+import ../driver { drag, enter, first_radii, hold, placement, point, radii, stage }
+
+with test_tabs
+
+test "a corner is chosen, moved and rounded with the keys alone" {
+  tab = open_tab("/")
+  tab.press_in(stage, "n")
+  for key in ["shift+down", "down", "down", "up", "left", "right", "right"] { tab.press(key) }
+  expect tab.value("X position") == "221.00" and tab.value("Y position") == "91.00"
+  enter(tab, "Radius", "0.57")
+  tab.press_in(stage, "]")
+  expect tab.value(role(:field, "Radius")) == "1.57"
+  for _ in 0..2 { tab.press("[") }
+  expect radii(tab)[2] == "0"
+  tab.press("ctrl+z")
+  expect radii(tab)[2] == "0.57"
+}
+
+test "Backspace removes a corner, unless it's typed in a field" {
+  tab = open_tab("/")
+  tab.press_in(role(:field, "Radius"), "backspace")
+  expect tab.count(css(".vertex")) == 6
+  tab.press_in(stage, "backspace")
+  expect tab.count(css(".vertex")) == 5
+}
+
+test "a drag that's taken back stays that way, and other keys wait for it" {
+  tab = open_tab("/")
+  before = placement(tab)
+  hold(tab, (0, 170), (60, 170))
+  tab.press("delete")
+  expect tab.count(css(".vertex")) == 7
+  tab.press(each("escape", "ctrl+z"))
+  point(tab, 90, 170)
+  tab.pointer_up()
+  expect radii(tab) == first_radii and placement(tab) == before and tab.is_disabled("Undo")
+}
+
+test "hidden handles can't be dragged" {
+  tab = open_tab("/")
+  tab.press("h")
+  expect radii(tab).is_empty()
+  drag(tab, (40, 40), (90, 90))
+  tab.click("Show the handles")
+  expect radii(tab) == first_radii
+}
+
+test "dragging still lands where it should after a zoom, and 0 shows it all again" {
+  tab = open_tab("/")
+  before = placement(tab)
+  tab.click("Zoom in")
+  expect placement(tab)[2].is_near(before[2] * 1.5, 1e-9)
+  drag(tab, (300, 80), (300, 100))
+  expect tab.texts(css(".hint")) == ["Drag to move edge C–D, which is 260 px long."]
+  expect radii(tab)[1] == "60 of 72"
+  tab.press("0")
+  expect placement(tab) == before
+}
+
+test "the help lists the keys, which do nothing behind it" {
+  tab = open_tab("/")
+  tab.click("Help")
+  expect tab.is_visible("Larger radius")
+  tab.press("delete")
+  tab.press("escape")
+  expect tab.count(role(:dialog)) == 0 and radii(tab) == first_radii
+}

@@ -1,0 +1,23 @@
+.stage-bar {
+  position: absolute;
+  inset: auto 0.75rem 0.5rem 1rem;
+  display: flex;
+  gap: 0.75rem;
+  align-items: center;
+  pointer-events: none;
+}
+
+.hint { flex: 1; margin: 0; color: var(--muted-foreground) }
+
+.tools {
+  display: flex;
+  padding: 0.125rem;
+  border: 1px solid var(--border);
+  border-radius: var(--radius);
+  background: var(--background);
+  pointer-events: auto;
+}
+
+@media (max-width: 56rem) {
+  .hint { font-size: 0.75rem; line-height: 1.25 }
+}
