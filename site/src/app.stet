@@ -6,6 +6,7 @@ import ./views/border_panel { BorderPanel }
 import ./views/corner_panel { CornerPanel }
 import ./views/export_dialog { ExportDialog }
 import ./views/help_dialog { HelpDialog }
+import ./views/points_dialog { PointsDialog }
 import ./views/report { Report }
 import ./views/stage { Stage }
 import ./views/starters { Starters }
@@ -23,6 +24,7 @@ view Page() {
     </aside>
     match screen.sheet {
       some(:export) => <ExportDialog on.close={screen.close()}/>
+      some(:points) => <PointsDialog on.close={screen.close()}/>
       some(:help) => <HelpDialog on.close={screen.close()}/>
       none => {}
     }

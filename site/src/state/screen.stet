@@ -1,6 +1,6 @@
 // What's showing, apart from the design.
 
-pub type Sheet = export | help
+pub type Sheet = export | points | help
 
 pub var sheet: Sheet? = none
 pub var shows_handles = true

@@ -28,6 +28,13 @@ button:hover { background: var(--muted); color: var(--foreground) }
   height: 2.5rem;
 }
 
+.own {
+  display: grid;
+  place-items: center;
+  border: 1.5px dashed var(--guide);
+  border-radius: var(--radius);
+}
+
 @media (max-width: 56rem) {
   .starters { flex-direction: row; gap: 0; padding: 0.125rem; border: 0 }
   button { flex: 1 0 auto; width: auto; padding: 0.375rem }
