@@ -1,4 +1,7 @@
-import test_tabs { css, open_tab }
+import math { tau }
+import test_tabs { css, open_tab, role }
+import ./driver { enter, radii, stage }
+import ./rules/point { Point }
 
 with test_tabs
 
@@ -10,4 +13,34 @@ test "the first screen draws a tab with its border" {
   expect tab.attribute(css("#stage .inner"), "d")
     == "M12 40 A28 28 0 0 1 40 12 L172 12 A36 36 0 0 1 208 48 A44 44 0 0 0 252 92 L448 92 "
       + "A20 20 0 0 1 468 112 L468 276 A52 52 0 0 1 416 328 L64 328 A52 52 0 0 1 12 276 L12 40 Z"
+}
+
+test "the page and its export fit a phone" {
+  tab = open_tab("/")
+  tab.resize(360, 740)
+  tab.click("All corners (6)")
+  expect not tab.overflows_horizontally(css("html"))
+  expect tab.bounding_box(css("#stage .outer")).width < 360.0
+  tab.click("Export")
+  expect not tab.overflows_horizontally(role(:dialog))
+}
+
+test "a seal with the most corners allowed can be edited and exported" {
+  set_time_limit(120s)
+  points = List.filled_by(100, i => Point.at_angle(tau * F64(i) / 100.0) * F64(400 + i % 2 * 40))
+  tab = open_tab("/")
+  tab.click("Your own")
+  tab.type(css("textarea"), "")
+  tab.paste(css("textarea"), points.map(it => "{it.x},{it.y}").join(" "))
+  tab.click("Use this polygon")
+  enter(tab, "Width", "5")
+  for key in ["left", "up", "right", "down"] { tab.press_in(stage, key) }
+  expect tab.count(css(".radius")) == 100 and radii(tab).size == 1
+  tab.click("Export")
+  expect tab.texts(css("dd"))[1..].all(text => text.ends_with(" 100 arcs"))
+}
+
+test "random use doesn't break it" {
+  set_time_limit(120s)
+  open_tab("/").run_random_steps(60)
 }

@@ -34,7 +34,7 @@ const star = preset("Star", 12, [
 ])
 
 const hourglass = preset("Hourglass", 16, [
-  (70, -10, 30), (410, -10, 30), (250, 170, 44), (410, 350, 30), (70, 350, 30), (230, 170, 44),
+  (70, -10, 30), (410, -10, 30), (264, 170, 16), (410, 350, 30), (70, 350, 30), (216, 170, 16),
 ])
 
 pub const all: List<Preset> = [tab, card, badge, bubble, star, hourglass]

@@ -13,5 +13,6 @@
   pointer-events: none;
 }
 
+p { margin: 0 }
 strong { color: var(--flaw) }
-button { flex: none; pointer-events: auto }
+button { flex: none; background: var(--background); pointer-events: auto }

@@ -21,6 +21,7 @@ dl {
   display: grid;
   grid-template-columns: auto 1fr;
   gap: 0.25rem 1rem;
+  align-items: baseline;
   margin: 0;
 }
 

@@ -9,6 +9,9 @@ import ../state/pointer
 
 const name_gap = 19.0
 
+// With more corners than this, their radii would bury the shape, so only the selected one's shows.
+const most_labeled = 16
+
 pub view Handles() {
   for handle in handles(editor.fitted, camera.placement.scale, held: editor.held?.grip) {
     <HandleMark handle={handle}/>
@@ -58,9 +61,11 @@ view RadiusMark(index: Int) {
 
   <g class="radius" class.selected={index == editor.selected} class.squeezed={is_squeezed}>
     <circle r="6"/>
-    <text y={if corner.bisector().y < -0.1 { -name_gap } else { name_gap }}>
-      {short(corner.radius())}
-      if is_squeezed { " of {short(F64(corner.asked))}" }
-    </text>
+    if index == editor.selected or editor.fitted.corners.size <= most_labeled {
+      <text y={if corner.bisector().y < -0.1 { -name_gap } else { name_gap }}>
+        {short(corner.radius())}
+        if is_squeezed { " of {short(F64(corner.asked))}" }
+      </text>
+    }
   </g>
 }

@@ -40,7 +40,7 @@ view ShortEdges(crowdings: [Crowding]) {
     for crowded in crowdings { <ShortEdge crowded={crowded}/> }
     <p class="muted">
       if crowdings.is_empty() {
-        "Every edge has room. Pull a round handle further in to see two corners share one."
+        "Every edge has room. Make a corner rounder to see it share one with its neighbor."
       } else {
         "What you asked for is remembered, and comes back when there's room."
       }

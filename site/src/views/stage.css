@@ -18,3 +18,8 @@
 .dragging { cursor: grabbing }
 
 .dot { fill: var(--paper-dot) }
+
+/* On a phone the drawing stays in sight while the controls scroll under it. */
+@media (max-width: 56rem) and (min-height: 36rem) {
+  .stage { position: sticky; top: 0; z-index: 5; box-shadow: 0 1px var(--border) }
+}
