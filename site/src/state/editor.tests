@@ -64,3 +64,22 @@ test "the page works with storage that's damaged or full" {
   drag(tab, (40, 40), (90, 90))
   expect radii(tab)[0] == "90"
 }
+
+test "a slide that ends where it began still keeps what it shows" {
+  tab = open_tab("/")
+  enter(tab, "Radius", "0.25")
+  tab.point_at("Radius slider", 4, 8)
+  tab.pointer_down()
+  for x in [60.0, 0.0] { tab.point_at("Radius slider", x, 8) }
+  tab.pointer_up()
+  shown = radii(tab)
+  tab.reload()
+  expect radii(tab) == shown
+}
+
+test "a slider's keys change the design for good" {
+  tab = open_tab("/")
+  tab.press_in("Width slider", "right")
+  tab.reload()
+  expect tab.value(role(:field, "Width")) == "13.00"
+}

@@ -10,6 +10,7 @@ pub view DistanceField(label: Str, distance: Distance, range: F64, on.preview: D
 
   <div class="distance">
     <span aria-hidden="true">{label}</span>
+    // A slide that ends where it began sends no change, so this listens to the pointer too.
     <input
       type="range"
       aria-label="{label} slider"
@@ -19,6 +20,8 @@ pub view DistanceField(label: Str, distance: Distance, range: F64, on.preview: D
       value={F64(distance)}
       on.input={on.preview(distance_near(value))}
       on.change={editor.let_go()}
+      on.pointerup={editor.let_go()}
+      on.pointercancel={editor.abandon()}
     />
     <div class="input">
       <input

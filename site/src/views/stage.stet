@@ -27,6 +27,8 @@ pub view Stage() {
       on.pointerup={pointer.lift(event)}
       on.pointercancel={pointer.cancel(event)}
       on.pointerleave={pointer.leave()}
+      // On a Mac, a Ctrl-click would open a menu and never say that the button came up.
+      on.contextmenu.prevent={}
       on.keydown={keys.nudge(event)}
       on.wheel.prevent={camera.follow(gestures.wheel(event))}
     >
