@@ -32,13 +32,14 @@ fn svg_lines(drawing: Drawing) -> List<Text> {
   (width, height) = width_and_height(drawing)
   var lines: List<Text> = [
     """
-      <svg xmlns="http://www.w3.org/2000/svg" width="{width}" height="{height}" viewBox="0 0 {width} {height}"
-           fill="none" stroke="currentColor" overflow="visible">
-        <path id="outline" d="{closed_path(drawing.outer, drawing.bounds.low)}"/>
+      <svg xmlns="http://www.w3.org/2000/svg" width="{width}" height="{height}" viewBox="0 0 {width} {height}">
+        <path id="outline" fill="currentColor" d="{closed_path(drawing.outer, drawing.bounds.low)}"/>
       """,
   ]
   if drawing.inner is some(inner) {
-    lines.push("  <path id=\"inset\" d=\"{closed_path(inner.pieces, drawing.bounds.low)}\"/>")
+    lines.push(
+      "  <path id=\"inset\" fill=\"white\" d=\"{closed_path(inner.pieces, drawing.bounds.low)}\"/>"
+    )
   }
 
   lines.push("</svg>")

@@ -22,8 +22,8 @@ const inner_ell =
 test "an SVG has both outlines as lines and arcs" {
   svg = written(:svg, ell)
   expect svg.contains(`width="140" height="100" viewBox="0 0 140 100"`)
-  expect svg.contains("<path id=\"outline\" d=\"{outer_ell}\"/>")
-  expect svg.ends_with("<path id=\"inset\" d=\"{inner_ell}\"/>\n</svg>\n")
+  expect svg.contains("<path id=\"outline\" fill=\"currentColor\" d=\"{outer_ell}\"/>")
+  expect svg.ends_with("<path id=\"inset\" fill=\"white\" d=\"{inner_ell}\"/>\n</svg>\n")
 }
 
 test "CSS clips to the same paths" {
