@@ -33,6 +33,9 @@ test "a seal with the most corners allowed can be edited and exported" {
   tab.type(css("textarea"), "")
   tab.paste(css("textarea"), points.map(it => "{it.x},{it.y}").join(" "))
   tab.click("Use this polygon")
+  expect radii(tab) == ["8.8"]
+  enter(tab, "Radius", "90")
+  tab.click("Same radius for all")
   enter(tab, "Width", "5")
   for key in ["left", "up", "right", "down"] { tab.press_in(stage, key) }
   expect tab.count(css(".radius")) == 100 and radii(tab).size == 1

@@ -14,14 +14,15 @@ pub fn Unreadable.message(self) -> Text {
 }
 
 // Takes pairs such as "0,0 40,0 0,30", or an SVG <polygon> that has them. The radii and the border
-// start out in proportion to the shape.
+// start out in proportion to the shape, and smaller if it has many corners.
 pub fn read_polygon(text: Str) -> Design {
   spots = read_spots(text.cut_text("points=").1.map(rest => quoted(rest)) else text)
   if spots.is_empty() { fail Unreadable.refused(:too_few) }
   extent = Bounds.around(spots.map(spot => spot.point())).extent()
   size = min(extent.x, extent.y)
-  vertices = spots.map(spot => Vertex { spot, radius: distance_near(size / 10.0, step: 0.1) })
-  Design(vertices, distance_near(size / 40.0, step: 0.1)) catch refusal {
+  radius = size / F64(max(spots.size, 10))
+  vertices = spots.map(spot => Vertex { spot, radius: distance_near(radius, step: 0.1) })
+  Design(vertices, distance_near(radius / 4.0, step: 0.1)) catch refusal {
     fail Unreadable.refused(refusal)
   }
 }

@@ -7,7 +7,12 @@
   pointer-events: none;
 }
 
-.hint { flex: 1; margin: 0; color: var(--muted-foreground) }
+.hint {
+  margin: 0 auto 0 0;
+  background: var(--paper);
+  box-shadow: 0 0 4px 4px var(--paper);
+  color: var(--muted-foreground);
+}
 
 .tools {
   display: flex;
