@@ -60,9 +60,6 @@ proof fn ratios_chain(a: Int, b: Int, c: Int, d: Int, e: Int, f: Int) {
 
   claim a * f <= e * b
   claim if c * f < e * d { a * f < e * b }
-
-  mul_monotonic(a * d, c * b, f)
-  mul_monotonic(c * f, e * d, b)
 }
 
 proof fn the_tightest_edge_stays_fair(end: End, contest: Contest) {
