@@ -38,7 +38,7 @@
 
 @media (max-width: 56rem) {
   .studio {
-    grid-template: "top" auto "shapes" auto "stage" max(18rem, 48svh) "panel" auto / minmax(0, 1fr);
+    grid-template: "top" auto "shapes" auto "stage" max(20rem, 54svh) "panel" auto / minmax(0, 1fr);
     height: auto;
   }
 

@@ -21,6 +21,9 @@ test "the page and its export fit a phone" {
   tab.click("All corners (6)")
   expect not tab.overflows_horizontally(css("html"))
   expect tab.bounding_box(css("#stage .outer")).width < 360.0
+  tab.click("Hourglass")
+  bar = tab.bounding_box(css(".stage-bar"))
+  expect not tab.bounding_boxes(css(".vertex rect")).any(vertex => vertex.overlaps(bar))
   tab.click("Export")
   expect not tab.overflows_horizontally(role(:dialog))
 }

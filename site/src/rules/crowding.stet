@@ -49,5 +49,5 @@ fn outcome(outline: Outline, edge: Int, index: Int) -> Text {
   }
 
   percent = 100.0 * squeeze.radius / F64(corner.asked)
-  "shrinks from {short(F64(corner.asked))} to {short(squeeze.radius)}, keeping {short(percent, places: 1)}%."
+  "shrinks to {short(squeeze.radius)}, or {short(percent, places: 1)}% of {short(F64(corner.asked))}."
 }

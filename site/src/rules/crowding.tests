@@ -10,18 +10,18 @@ test "a corner that's held by another edge says so" {
   step = shape([(0, 0, 190), (200, 0, 100), (200, 100, 300), (600, 100, 0), (0, 500, 0)])
   expect told(step) == [
     "Edge A–B is 200 px long, but its corners need 290.",
-    "shrinks from 190 to 175, keeping 92.1%.",
+    "shrinks to 175, or 92.1% of 190.",
     "is held to 25 by edge B–C.",
     "Edge B–C is 100 px long, but its corners need 400.",
-    "shrinks from 100 to 25, keeping 25%.",
-    "shrinks from 300 to 75, keeping 25%.",
+    "shrinks to 25, or 25% of 100.",
+    "shrinks to 75, or 25% of 300.",
   ]
 }
 
 test "a sharp angle needs more of its edge than its radius" {
   expect told(shape([(0, 0, 0), (400, 0, 0), (0, 300, 200)])) == [
     "Edge C–A is 300 px long, but its corners need 400.",
-    "shrinks from 200 to 150, keeping 75%.",
+    "shrinks to 150, or 75% of 200.",
     "has no arc, and takes none of it.",
   ]
 }

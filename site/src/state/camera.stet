@@ -7,6 +7,9 @@ import ./editor
 const min_scale = 0.01
 const max_scale = 200.0
 
+// A framed shape stays clear of the warning above it and the buttons below.
+const bar_height = 64.0
+
 pub var placement = Placement {}
 
 // Once someone has chosen their own view, a resized window leaves it alone.
@@ -38,7 +41,8 @@ fn stage_size() -> Point? {
 pub fn frame_shape() {
   size = stage_size() else return
   bounds = Bounds.around(editor.current.points())
-  room = size - min(size.x, size.y) * 0.24
+  margin = min(size.x, size.y) * 0.12
+  room = size - Point(margin, max(margin, bar_height)) * 2.0
   scale = min(room.x / bounds.extent().x, room.y / bounds.extent().y).clamp(min_scale, max_scale)
   origin = size / 2.0 - bounds.middle() * scale
   @placement = Placement { x: origin.x, y: origin.y, scale }

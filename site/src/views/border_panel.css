@@ -16,3 +16,7 @@
 p { margin: 0 }
 strong { color: var(--flaw) }
 button { flex: none; background: var(--background); pointer-events: auto }
+
+@media (max-width: 56rem) {
+  .flag { inset: 0.375rem 0.375rem auto; padding-block: 0.25rem; font-size: 0.75rem }
+}

@@ -7,8 +7,8 @@ test "a short edge is explained in words and in bars, until there's room" {
   tab = open_tab("/")
   expect tab.texts(css(".short-edge p")) == [
     "Edge B–C is 80 px long, but its corners need 120.",
-    "Corner B shrinks from 72 to 48, keeping 66.7%.",
-    "Corner C shrinks from 48 to 32, keeping 66.7%.",
+    "Corner B shrinks to 48, or 66.7% of 72.",
+    "Corner C shrinks to 32, or 66.7% of 48.",
   ]
   whole = tab.bounding_box(css(".bar.wanted")).width
   lengths = tab.bounding_boxes(css(".bar span")).map(box => (120.0 * box.width / whole).round())
