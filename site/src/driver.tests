@@ -44,3 +44,15 @@ pub fn enter(tab: BrowserTab, field: Str, text: Str) {
   tab.type(role(:field, field), text)
   tab.press("enter")
 }
+
+// Where the middle of each match is drawn, to the nearest pixel of the design.
+pub fn centers(tab: BrowserTab, selector: Str) -> List<(F64, F64)> {
+  [left, top, scale] = placement(tab) else panic("the transform can't be read")
+  frame = tab.bounding_box(stage)
+  tab.bounding_boxes(css(selector)).map(
+    box => (
+      ((box.x + box.width / 2.0 - frame.x - left) / scale).round(),
+      ((box.y + box.height / 2.0 - frame.y - top) / scale).round(),
+    )
+  )
+}

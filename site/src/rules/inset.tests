@@ -62,6 +62,7 @@ test "a neck is flagged from the moment that its sides touch" {
   expect cause(hourglass(19.99)) is none
   expect cause(hourglass(20)) == :crosses_itself
   :flagged(flaw) = inset(hourglass(25)) else panic("it isn't flagged")
+  expect flaw.broken.count(piece => piece is :arc(_) and piece.is_visible()) == 2
 
   // The sides slope by 8 in 15, so they cross (25 * 17 - 20 * 15) / 8 above and below the neck.
   marks = flaw.marks.map(rounded)

@@ -1,5 +1,5 @@
 import test_tabs { css, open_tab, role }
-import ../driver { drag, enter, path }
+import ../driver { centers, drag, enter, path }
 
 with test_tabs
 
@@ -37,5 +37,6 @@ test "an outline that's dragged across itself is flagged, with or without a bord
   enter(tab, "Radius", "0")
   expect tab.texts(flag) == ["The outline crosses itself."]
   enter(tab, "Width", "0")
-  expect tab.texts(flag) == ["The outline crosses itself."] and tab.count(css(".trouble")) == 2
+  expect tab.texts(flag) == ["The outline crosses itself."]
+  expect centers(tab, ".trouble circle") == [(220, 340), (255, 340)]
 }

@@ -1,5 +1,5 @@
 import test_tabs { css, open_tab }
-import ../driver { enter, path }
+import ../driver { enter, path, stage }
 
 with test_tabs
 
@@ -34,4 +34,11 @@ test "a flagged inset is in no download, and the dialog says why" {
   tab.click("Export")
   tab.click("Download DXF")
   expect tab.downloads()[3].text().contains("INSET")
+}
+
+test "an inset whose tight corners have become points counts fewer arcs" {
+  tab = open_tab("/")
+  enter(tab, "Width", "45")
+  tab.press_in(stage, "e")
+  expect tab.texts(css("dd"))[1..] == ["5 lines and 6 arcs", "5 lines and 4 arcs"]
 }

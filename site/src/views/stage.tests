@@ -1,5 +1,7 @@
 import test_tabs { css, open_tab }
-import ../driver { drag, first_radii, hold, on_screen, path, placement, point, radii, stage }
+import ../driver {
+  centers, drag, first_radii, hold, on_screen, path, placement, point, radii, stage,
+}
 
 with test_tabs
 
@@ -7,6 +9,7 @@ test "the short edge is marked, with the arc that its corner asked for" {
   tab = open_tab("/")
   expect radii(tab) == first_radii
   expect path(tab, "crowded") == "M220 0 L220 80"
+  expect path(tab, "chosen") == "M172 0 A48 48 0 0 1 220 48"
   expect path(tab, "asked") == "M148 0 A72 72 0 0 1 220 72"
 }
 
@@ -72,4 +75,31 @@ test "a touch that's interrupted, or becomes a pinch, changes nothing" {
   }
 
   expect radii(tab) == first_radii
+}
+
+test "a radius handle stays under the pointer, and rests within reach when it's let go" {
+  tab = open_tab("/")
+  expect centers(tab, ".radius circle")
+    == [(40, 40), (148, 72), (268, 32), (448, 112), (416, 276), (64, 276)]
+  hold(tab, (448, 112), (130, 430))
+  expect centers(tab, ".radius.selected circle") == [(130, 430)]
+  tab.pointer_up()
+  expect radii(tab)[3].ends_with(" of 350") and centers(tab, ".radius.selected circle")[0].0 > 200.0
+}
+
+test "Shift snaps to tens, and Alt stops a vertex from lining up" {
+  tab = open_tab("/")
+  (key, x, y) = each(("shift", 480.0, 310.0), ("alt", 482.0, 313.0))
+  tab.key_down(key)
+  drag(tab, (480, 340), (482, 313))
+  expect centers(tab, ".vertex.selected rect") == [(x, y)]
+}
+
+test "scrolling pans" {
+  tab = open_tab("/")
+  before = placement(tab)
+  tab.scroll_by(stage, 0, 50)
+  for index, wanted in [before[0], before[1] - 50.0, before[2]] {
+    expect placement(tab)[index].is_near(wanted, 1e-9)
+  }
 }
