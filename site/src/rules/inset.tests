@@ -1,5 +1,7 @@
 import ./design { Design }
+import ./drawing { Drawing }
 import ./outline { fit }
+import ./path_data { closed_path }
 import ./samples { Scribble, card, scribble, shape, star }
 
 fn inset(design: Design) -> Inset { inset_of(fit(design), design.border) }
@@ -23,6 +25,10 @@ fn cause(design: Design) -> Cause? {
   if inset(design) is :flagged(flaw) { flaw.cause } else { none }
 }
 
+fn exported(design: Design) -> Text {
+  closed_path(pieces(design), Drawing(fit(design), inset(design)).bounds.low)
+}
+
 // Two lobes with a neck between them that's 40 across.
 fn hourglass(border: Distance) -> Design {
   shape([(0, 0, 0), (200, 0, 0), (120, 150, 0), (200, 300, 0), (0, 300, 0), (80, 150, 0)], border)
@@ -31,6 +37,14 @@ fn hourglass(border: Distance) -> Design {
 // A square with an arm on top that's 20 across.
 fn chimney(border: Distance) -> Design {
   shape([(0, -50, 0), (20, -50, 0), (20, 0, 0), (200, 0, 0), (200, 200, 0), (0, 200, 0)], border)
+}
+
+// The same, but the arm narrows to 18 at its end.
+fn tapered_chimney(border: Distance, radius: Distance = 0) -> Design {
+  var design =
+    shape([(0, -50, 0), (18, -50, 0), (20, 0, 0), (200, 0, 0), (200, 200, 0), (0, 200, 0)], border)
+  design.set_every_radius(radius)
+  design
 }
 
 test "an outward arc loses the border's width, and one that's too tight becomes a point" {
@@ -72,6 +86,31 @@ test "a neck is flagged from the moment that its sides touch" {
 test "an arm that's too thin for both of its borders is flagged" {
   expect cause(chimney(9.99)) is none
   expect cause(chimney(each(10, 10.01, 30))) == :crosses_itself
+}
+
+test "so is one that tapers, from the moment that its end is lost" {
+  expect cause(tapered_chimney(9.17)) is none
+  expect cause(tapered_chimney(8, radius: 20)) is none
+  expect cause(tapered_chimney(15, radius: 20)) == :crosses_itself
+  expect narrow_to_fit(fit(tapered_chimney(15)), 15) == 9.17
+  expect cause(tapered_chimney(each(9.18, 9.2, 15))) == :crosses_itself
+}
+
+test "so is one that tapers by a hair" {
+  design =
+    shape([(0, -500, 0), (19.99, -500, 0), (20, 0, 0), (200, 0, 0), (200, 200, 0), (0, 200, 0)], 15)
+  expect cause(design) == :crosses_itself
+}
+
+test "sides that are 28.1° from parallel make an arm, and at 30.8° they make a chamfer" {
+  expect cause(shape([(0, -5, 0), (200, -55, 0), (200, 55, 0), (0, 5, 0)], 15)) == :crosses_itself
+  expect exported(shape([(0, -5, 0), (200, -60, 0), (200, 60, 0), (0, 5, 0)], 15))
+    == "M38.389 60 L185 19.682 L185 100.318 L38.389 60 Z"
+}
+
+test "a single corner gives a point, however sharp it is" {
+  expect exported(shape([(0, 0, 0), (400, -40, 0), (400, 40, 0)], 10))
+    == "M100.499 40 L390 11.05 L390 68.95 L100.499 40 Z"
 }
 
 test "an inset that has turned inside out is flagged" {
