@@ -1,4 +1,4 @@
-import ./design { Design }
+import ./design { Design, Spot, Vertex }
 import ./drawing { Drawing }
 import ./outline { fit }
 import ./path_data { closed_path }
@@ -140,6 +140,59 @@ test "a triangle has an inset until the border reaches its incircle" (
   if F64(border) > inradius + 0.1 { expect cause(design) is not none }
 }
 
+// Neither where a polygon starts, which way it runs nor how it's turned should matter to a flag.
+data Pose { first: u8, is_reversed: Bool, degrees: u8 }
+
+fn posed(points: [Point], pose: Pose, radius: u8, border: u8) -> Design {
+  across = Point.at_angle(F64(pose.degrees).to_radians())
+  var vertices = List.filled_by(points.size, i => {
+    point = points[(i + Int(pose.first)) % points.size]
+    Vertex {
+      spot: Spot.near(across * point.x + across.turned_right() * point.y),
+      radius: Pixels(radius),
+    }
+  })
+
+  if pose.is_reversed { vertices.reverse() }
+  Design(vertices, Pixels(border)) catch refusal { panic("{refusal.message}") }
+}
+
+test "an arm that's drawn by hand is flagged when it's too thin, and not when it has room" (
+  slips: [(i8, i8); 6],
+  pose: Pose,
+  radius: u8,
+) {
+  exact = chimney(0).points()
+  points = List.filled_by(6, i => exact[i] + Point(F64(slips[i].0), F64(slips[i].1)) / 64.0)
+  expect cause(posed(points, pose, radius, 7)) is none
+  expect cause(posed(points, pose, radius, 15)) == :crosses_itself
+}
+
+test "a wedge is flagged just when its end is lost and its sides are under 30° from parallel" (
+  spread: u8,
+  end: u8,
+  pose: Pose,
+  radius: u8,
+) {
+  (degrees, half_end) = (F64(spread % 60) + 0.5, F64(end % 20) + 1.0)
+  slant = degrees.to_radians() / 2.0
+  half_base = half_end + 5000.0 * slant.tan()
+  points = [
+    Point(0, -half_end),
+    Point(5000, -half_base),
+    Point(5000, half_base),
+    Point(0, half_end),
+  ]
+
+  // A border of 15 along a side covers this much of the end's own border.
+  covered = 15.0 * (1.0 - slant.sin()) / slant.cos()
+  found = cause(posed(points, pose, radius % 30, 15))
+
+  // The margin is for the corners, which are rounded to two decimals.
+  if degrees < 30.0 and half_end < covered - 0.02 { expect found == :crosses_itself }
+  if degrees > 30.0 or half_end > covered + 0.02 { expect found is none }
+}
+
 // The checks below use short chords in place of arcs, and none of the inset's own geometry.
 fn chords(path: [Piece], per_arc: Int) -> List<(Point, Point)> {
   path.filter(piece => piece.length() > 1e-9).flat_map(piece => {
@@ -166,6 +219,29 @@ fn straddles(line: (Point, Point), other: (Point, Point)) -> Bool {
   min(a, b) < -0.01 and max(a, b) > 0.01
 }
 
+// Finds the piece of the outline that each piece of the inset runs along, and looks at the corners
+// between one and the next. A corner that's only partly skipped is left out.
+fn skips_an_arm(outline: Outline, inner: [Piece]) -> Bool {
+  outer = outline.pieces()
+  followed = inner.map(piece => {
+    distances = outer.map(it => it.distance_to(piece.at(0.5)))
+    distances.find_where(it => distances.all(other => it <= other)) else panic("none is nearest")
+  })
+
+  for index, from in followed {
+    var headings: List<F64> = [0.0], outward = 0
+    for step in 1..(followed[(index + 1) % followed.size] - from).floor_mod(outer.size) {
+      turn = outer[(from + step) % outer.size].turn().to_degrees() * outline.inward
+      headings.push(headings[step - 1] + turn)
+      if turn > 1e-6 { outward += 1 }
+    }
+
+    if outward >= 2 and headings.any(a => headings.any(b => a - b > 150.0)) { return true }
+  }
+
+  false
+}
+
 fn check_if_sound(design: Design) {
   :sound(path) = inset(design) else return
   (outer, inner) = (chords(fit(design).pieces(), 64), chords(path.pieces, 16))
@@ -177,9 +253,13 @@ fn check_if_sound(design: Design) {
   }
 
   expect not inner.any(a => inner.any(b => straddles(a, b) and straddles(b, a)))
+  expect not skips_an_arm(fit(design), path.pieces)
 }
 
-test "a sound inset is closed, even and uncrossed" (corners: [Scribble; 7], border: u8) {
+test "a sound inset is closed, even and uncrossed, and skips no arm" (
+  corners: [Scribble; 7],
+  border: u8,
+) {
   set_time_limit(120s)
   check_if_sound(star(corners, border % 64) else return)
 }
