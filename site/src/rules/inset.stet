@@ -16,6 +16,9 @@ const noise = 1e-9
 // Slivers that are too short to export are dropped too, and may leave a gap this wide.
 const widest_gap = 0.01
 
+// An outline that turns further than this has sides that are less than 30° from parallel.
+const sharpest_chamfer = pi * 150.0 / 180.0
+
 pub type Inset = off | sound(SimplePath) | flagged(Flaw)
 
 pub table Cause   | message: Str {
@@ -32,10 +35,12 @@ pub data Flaw {
   broken: List<Piece> = [],
 }
 
-data Slice { piece: Piece, fits: Bool }
+// `source` is the position of the outline's piece that it was moved from.
+data Slice { piece: Piece, source: Int, fits: Bool }
 
-// The slices that were dropped between two that fit.
-data Detour { from: Point, to: Point, pieces: List<Piece> }
+// The slices that were dropped between two that fit. `lost_corners` counts the outward corners that
+// it takes in whole.
+data Detour { from: Point, to: Point, pieces: List<Piece>, lost_corners: Int }
 
 pub fn inset_of(outline: Outline, width: Distance) -> Inset {
   if width == 0 { return :off }
@@ -45,7 +50,7 @@ pub fn inset_of(outline: Outline, width: Distance) -> Inset {
   intact = slices.filter(slice => slice.fits).map(slice => slice.piece)
   if intact.is_empty() { return :flagged(Flaw { cause: :no_room }) }
 
-  pinches = detours(slices).filter(detour => not detour.is_a_corner())
+  pinches = detours(outline, slices).filter(detour => not detour.is_a_corner())
   if pinches.is_empty() and SimplePath.of(intact) is some(path) { return :sound(path) }
 
   marks = if pinches.is_empty() { self_crossings(intact) } else { pinches.map(it => it.from) }
@@ -74,52 +79,68 @@ pub fn narrow_to_fit(outline: Outline, flagged_width: Distance) -> Distance {
 fn slices_of(outline: Outline, width: F64) -> List<Slice> {
   outer = outline.pieces()
   moved = outer.map(piece => piece.moved_right(width * outline.inward))
-  cut_at_meetings(moved).map(piece => {
+  cut_at_meetings(moved).map(((source, piece)) => {
     middle = piece.at(0.5)
     fits = piece.is_visible() and outer.all(other => other.distance_to(middle) >= width - noise)
-    Slice { piece, fits }
+    Slice { piece, source, fits }
   })
 }
 
-fn cut_at_meetings(pieces: [Piece]) -> List<Piece> {
+// Each part comes with the position of the piece that it was cut from.
+fn cut_at_meetings(pieces: [Piece]) -> List<(Int, Piece)> {
   var cuts: List<List<F64>> = List.filled(pieces.size, [0.0, 1.0])
   for meeting in meetings(pieces) {
     for place in [meeting.earlier, meeting.later] { cuts[place.index].push(place.fraction) }
   }
 
-  var parts = List<Piece>()
+  var parts = List<(Int, Piece)>()
   for index, piece in pieces {
     ends = cuts[index].sorted_by(fraction => fraction.ordered_bits())
-    for end in 1..ends.size { parts.push(piece.between(ends[end - 1], ends[end])) }
+    for end in 1..ends.size { parts.push((index, piece.between(ends[end - 1], ends[end]))) }
   }
 
   parts
 }
 
-fn detours(slices: [Slice]) -> List<Detour> {
+fn detours(outline: Outline, slices: [Slice]) -> List<Detour> {
   first = slices.find_where(slice => slice.fits) else return []
-  var found = List<Detour>(), dropped = List<Piece>(), from = slices[first].piece.end()
+  kept = Set.of(slices.filter(slice => slice.fits).map(slice => slice.source))
+  var found = List<Detour>(), dropped = List<Slice>(), from = slices[first].piece.end()
   for step in 1..=slices.size {
     slice = slices[(first + step) % slices.size]
     if slice.fits {
-      found.push(Detour { from, to: slice.piece.start(), pieces: replace(edit dropped, []) })
+      lost = dropped
+        .map(it => it.source)
+        .filter(it => outline.is_outward_corner(it) and not kept.has(it))
+      found.push(Detour {
+        from,
+        to: slice.piece.start(),
+        pieces: dropped.map(it => it.piece),
+        lost_corners: Set.of(lost).size,
+      })
+
+      dropped.clear()
       from = slice.piece.end()
     } else {
-      dropped.push(slice.piece)
+      dropped.push(slice)
     }
   }
 
   found
 }
 
-// At a corner, the inset picks up where it left off. At a neck that has pinched shut it doesn't,
-// and in an arm that's too thin, the dropped part makes a U-turn.
-fn Detour.is_a_corner(self) -> Bool {
+// At a corner, the inset picks up where it left off. At a neck that has pinched shut it doesn't.
+fn Detour.is_a_corner(self) -> Bool { @from.distance_to(@to) <= widest_gap and not @is_an_arm() }
+
+// In an arm that's too thin, the dropped part makes a U-turn, or nearly does if the arm tapers. A
+// single sharp corner nearly does too, so a taper has to have lost two.
+fn Detour.is_an_arm(self) -> Bool {
   var heading = 0.0, leftmost = 0.0, rightmost = 0.0
   for piece in @pieces {
     heading += piece.turn()
     (leftmost, rightmost) = (min(leftmost, heading), max(rightmost, heading))
   }
 
-  @from.distance_to(@to) <= widest_gap and rightmost - leftmost < pi - noise
+  turn = rightmost - leftmost
+  turn >= pi - noise or (@lost_corners >= 2 and turn > sharpest_chamfer + noise)
 }

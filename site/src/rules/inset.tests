@@ -1,4 +1,4 @@
-import ./design { Design, Spot, Vertex }
+import ./design { Coordinate, Design, Spot, Vertex }
 import ./drawing { Drawing }
 import ./outline { fit }
 import ./path_data { closed_path }
@@ -45,6 +45,11 @@ fn tapered_chimney(border: Distance, radius: Distance = 0) -> Design {
     shape([(0, -50, 0), (18, -50, 0), (20, 0, 0), (200, 0, 0), (200, 200, 0), (0, 200, 0)], border)
   design.set_every_radius(radius)
   design
+}
+
+// A sharp triangle with one more corner in a side, which is straight if y is -x / 10.
+fn spike(corner: (Coordinate, Coordinate, Distance), border: Distance) -> Design {
+  shape([(0, 0, 0), corner, (400, -40, 0), (400, 40, 0)], border)
 }
 
 test "an outward arc loses the border's width, and one that's too tight becomes a point" {
@@ -111,6 +116,21 @@ test "sides that are 28.1° from parallel make an arm, and at 30.8° they make a
 test "a single corner gives a point, however sharp it is" {
   expect exported(shape([(0, 0, 0), (400, -40, 0), (400, 40, 0)], 10))
     == "M100.499 40 L390 11.05 L390 68.95 L100.499 40 Z"
+}
+
+test "a second corner only makes an arm if it's outward" {
+  expect cause(spike((40, -6, 0), 10)) == :crosses_itself
+  expect cause(spike((40, each(-4, -2), 0), 10)) is none
+}
+
+test "and only once nothing is left of it" {
+  expect radii(spike((80, -12, 1000), 10)) == [990.0]
+  expect cause(spike((80, -12, 1000), 15)) == :crosses_itself
+}
+
+test "a full U-turn is an arm even if it takes in just one corner whole" {
+  design = shape([(-200, 0, 0), (0, 0, 0), (0, -50, 0), (20, 60, 100), (-200, 200, 0)], 20)
+  expect cause(design) == :crosses_itself
 }
 
 test "an inset that has turned inside out is flagged" {

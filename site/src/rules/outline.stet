@@ -63,6 +63,11 @@ pub fn Outline.pieces(self) -> List<Piece> {
   pieces
 }
 
+// Whether the piece at this position of `pieces` is the arc of an outward corner.
+pub fn Outline.is_outward_corner(self, piece: Int) -> Bool {
+  piece % 2 == 0 and @corners[piece / 2].bend == :outward
+}
+
 // The points where the outline crosses itself or folds back.
 pub fn Outline.tangles(self) -> List<Point> {
   folds = @corners.filter(corner => corner.bend == :folded).map(corner => corner.vertex)
