@@ -1,5 +1,5 @@
 import math { tau }
-import test_tabs { css, open_tab, role }
+import test_tabs { BrowserTab, css, open_tab, role }
 import ./driver { enter, radii, stage }
 import ./rules/point { Point }
 
@@ -13,6 +13,29 @@ test "the first screen draws a tab with its border" {
   expect tab.attribute(css("#stage .inner"), "d")
     == "M12 40 A28 28 0 0 1 40 12 L172 12 A36 36 0 0 1 208 48 A44 44 0 0 0 252 92 L448 92 "
       + "A20 20 0 0 1 468 112 L468 276 A52 52 0 0 1 416 328 L64 328 A52 52 0 0 1 12 276 L12 40 Z"
+}
+
+const distance_rule = "Enter a number from 0 to 10000, with at most two decimals."
+const position_rule = "Enter a number from -10000 to 10000, with at most two decimals."
+
+fn numbers(tab: BrowserTab) -> List<Text> {
+  ["Radius", "X position", "Y position", "Width"].map(label => tab.value(role(:field, label)))
+}
+
+test "a refused number is explained, and changes nothing" {
+  tab = open_tab("/")
+  for text in ["1.234", "-3", "abc"] {
+    for label in ["Radius", "Width"] {
+      enter(tab, label, text)
+      expect tab.screen().contains("{label}: {distance_rule}")
+      tab.click("Dismiss")
+    }
+  }
+
+  enter(tab, "X position", "10001")
+  expect tab.screen().contains("X position: {position_rule}")
+  tab.press("tab")
+  expect numbers(tab) == ["72.00", "220.00", "0.00", "12.00"] and tab.is_disabled("Undo")
 }
 
 test "the page and its export fit a phone" {
