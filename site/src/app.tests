@@ -1,5 +1,5 @@
 import math { tau }
-import test_tabs { BrowserTab, css, open_tab, role }
+import test_tabs { BrowserTab, css, open_blank_tab, open_tab, role }
 import ./driver { enter, radii, stage }
 import ./rules/point { Point }
 
@@ -15,11 +15,16 @@ test "the first screen draws a tab with its border" {
       + "A20 20 0 0 1 468 112 L468 276 A52 52 0 0 1 416 328 L64 328 A52 52 0 0 1 12 276 L12 40 Z"
 }
 
-const distance_rule = "Enter a number from 0 to 10000, with at most two decimals."
-const position_rule = "Enter a number from -10000 to 10000, with at most two decimals."
+// Each field's label, and the least that it takes.
+const number_fields = [("Radius", 0), ("X position", -10000), ("Y position", -10000), ("Width", 0)]
 
-fn numbers(tab: BrowserTab) -> List<Text> {
-  ["Radius", "X position", "Y position", "Width"].map(label => tab.value(role(:field, label)))
+fn explanation(label: Str, least: Int) -> Text {
+  "{label}: Enter a number from {least} to 10000, with at most two decimals."
+}
+
+fn check_unchanged(tab: BrowserTab) {
+  shown = number_fields.map(((label, _)) => tab.value(role(:field, label)))
+  expect shown == ["72.00", "220.00", "0.00", "12.00"] and tab.is_disabled("Undo")
 }
 
 test "a refused number is explained, and changes nothing" {
@@ -27,15 +32,48 @@ test "a refused number is explained, and changes nothing" {
   for text in ["1.234", "-3", "abc"] {
     for label in ["Radius", "Width"] {
       enter(tab, label, text)
-      expect tab.screen().contains("{label}: {distance_rule}")
+      expect tab.screen().contains(explanation(label, 0))
       tab.click("Dismiss")
     }
   }
 
   enter(tab, "X position", "10001")
-  expect tab.screen().contains("X position: {position_rule}")
+  expect tab.screen().contains(explanation("X position", -10000))
   tab.press("tab")
-  expect numbers(tab) == ["72.00", "220.00", "0.00", "12.00"] and tab.is_disabled("Undo")
+  check_unchanged(tab)
+}
+
+test "every field says what it takes, whatever is wrong, and takes what it says" {
+  set_time_limit(120s)
+  (label, least) = number_fields[each(0..number_fields.size)]
+  tab = open_tab("/")
+  expect tab.count(css("input:not([type=range])")) == number_fields.size
+  for text in ["{F64(least) - 0.01}", "10000.01", "0.001", "5px", "9".repeat(20)] {
+    for key in ["enter", "tab"] {
+      tab.type(role(:field, label), text)
+      tab.press(key)
+      expect tab.screen().contains(explanation(label, least))
+      expect not tab.screen().contains("isn't valid")
+      tab.click("Dismiss")
+    }
+  }
+
+  check_unchanged(tab)
+  enter(tab, label, "wrong")
+  for text in ["10000", "{least}", "9999.99"] {
+    enter(tab, label, text)
+    expect not tab.is_visible("Dismiss") and not tab.is_disabled("Undo")
+  }
+}
+
+test "so does one that's typed in with a decimal comma" {
+  tab = open_blank_tab()
+  tab.set_language("de")
+  tab.visit("/")
+  enter(tab, "Radius", "1,25")
+  expect radii(tab)[1] == "1.25"
+  enter(tab, "Radius", "1,234")
+  expect tab.screen().contains(explanation("Radius", 0)) and radii(tab)[1] == "1.25"
 }
 
 test "the page and its export fit a phone" {
