@@ -7,7 +7,7 @@ pub view BorderPanel() {
   <section class="stack" aria-label="Inner border">
     <h2>"Inner border"</h2>
     <DistanceField
-      label="Width"
+      field={:width}
       distance={editor.current.border}
       range={0.25}
       on.preview={editor.preview(it => it.set_border(value))}

@@ -6,6 +6,7 @@ import ../rules/words { corner_name, edge_name, short }
 import ../state/editor
 import ./distance_field { DistanceField }
 import ./icon_button { IconButton }
+import ./number_field { NumberField }
 
 pub view CornerPanel() {
   live chosen = editor.fitted.corners[editor.selected]
@@ -30,7 +31,7 @@ pub view CornerPanel() {
     // The keys stop a half-typed number from being carried to another corner.
     <DistanceField
       key={editor.selected}
-      label="Radius"
+      field={:radius}
       distance={@chosen.asked}
       range={0.5}
       on.preview={editor.preview(it => it.set_radius(editor.selected, value))}
@@ -64,7 +65,7 @@ view Position(spot: Spot) {
     <div class="input">
       <span>"X"</span>
       <input
-        aria-label="X position"
+        aria-label={NumberField.x.label}
         value={spot.x}
         on.change={editor.move_selected(Spot { ..spot, x: value })}
       />
@@ -72,7 +73,7 @@ view Position(spot: Spot) {
     <div class="input">
       <span>"Y"</span>
       <input
-        aria-label="Y position"
+        aria-label={NumberField.y.label}
         value={spot.y}
         on.change={editor.move_selected(Spot { ..spot, y: value })}
       />

@@ -2,18 +2,19 @@
 import ../rules/design { Distance, distance_near }
 import ../rules/point { Bounds }
 import ../state/editor
+import ./number_field { NumberField }
 
 // `range` is how far the slider goes, as a fraction of the shape's size.
-pub view DistanceField(label: Str, distance: Distance, range: F64, on.preview: Distance) {
+pub view DistanceField(field: NumberField, distance: Distance, range: F64, on.preview: Distance) {
   live extent = Bounds.around(editor.current.points()).extent()
   live most = (max(@extent.x, @extent.y) * range).ceil()
 
   <div class="distance">
-    <span aria-hidden="true">{label}</span>
+    <span aria-hidden="true">{field.label}</span>
     // A slide that ends where it began sends no change, so this listens to the pointer too.
     <input
       type="range"
-      aria-label="{label} slider"
+      aria-label="{field.label} slider"
       min="0"
       max={@most}
       step={if @most < 20.0 { 0.1 } else { 1.0 }}
@@ -25,7 +26,7 @@ pub view DistanceField(label: Str, distance: Distance, range: F64, on.preview: D
     />
     <div class="input">
       <input
-        aria-label={label}
+        aria-label={field.label}
         inputmode="decimal"
         value={distance}
         on.change={
