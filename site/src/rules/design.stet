@@ -44,6 +44,7 @@ fn has_no_empty_edge(vertices: [Vertex]) -> Bool {
 }
 
 pub fn Design.new(take vertices: List<Vertex>, border: Distance) -> Design {
+  claim succeeds == (3 <= vertices.size <= 100 and has_no_empty_edge(vertices))
   claim if succeeds { result.vertices == vertices and result.border == border }
 
   if vertices.size < 3 { fail Refusal.too_few }
@@ -57,7 +58,14 @@ pub fn Design.move(edit self, index: Int, spot: Spot) {
 
   claim @vertices.size == old @vertices.size
   claim every i, vertex in old @vertices { @vertices[i].radius == vertex.radius }
+  claim every i, vertex in old @vertices { i == index or @vertices[i] == vertex }
+  claim @border == old @border
   claim if fails { self == old self } else { @vertices[index].spot == spot }
+
+  // Only a neighbor's spot is refused.
+  claim fails
+    == (spot == old @vertices[before(index, @vertices.size)].spot
+      or spot == old @vertices[after(index, @vertices.size)].spot)
 
   count = @vertices.size
   if spot == @vertices[before(index, count)].spot or spot == @vertices[after(index, count)].spot {
@@ -70,6 +78,7 @@ pub fn Design.move(edit self, index: Int, spot: Spot) {
 pub fn Design.set_radius(edit self, index: Int, radius: Distance) {
   require 0 <= index < @vertices.size
 
+  claim @vertices.size == old @vertices.size and @border == old @border
   claim every i, vertex in old @vertices {
     @vertices[i] == if i == index { Vertex { ..vertex, radius } } else { vertex }
   }
@@ -78,11 +87,14 @@ pub fn Design.set_radius(edit self, index: Int, radius: Distance) {
 }
 
 pub fn Design.set_every_radius(edit self, radius: Distance) {
+  claim @vertices.size == old @vertices.size and @border == old @border
+  claim every i, vertex in old @vertices { @vertices[i] == Vertex { ..vertex, radius } }
+
   for index in 0..@vertices.size { @set_radius(index, radius) }
 }
 
 pub fn Design.set_border(edit self, border: Distance) {
-  claim @vertices == old @vertices
+  claim @vertices == old @vertices and @border == border
 
   @border = border
 }
@@ -91,7 +103,9 @@ pub fn Design.set_border(edit self, border: Distance) {
 pub fn Design.split_edge(edit self, edge: Int) {
   require 0 <= edge < @vertices.size
 
-  claim if fails { self == old self }
+  claim @border == old @border
+  claim if fails { self == old self } else { @vertices.size == old @vertices.size + 1 }
+  claim if succeeds { @vertices[edge + 1].radius == @vertices[edge].radius }
   claim if succeeds {
     every i, vertex in old @vertices {
       @vertices[if i <= edge { i } else { i + 1 }] == vertex
@@ -108,10 +122,17 @@ pub fn Design.split_edge(edit self, edge: Int) {
 pub fn Design.remove(edit self, index: Int) {
   require 0 <= index < @vertices.size
 
+  claim @border == old @border
   claim if fails { self == old self }
   claim if succeeds {
     @vertices == (old @vertices)[..index] + (old @vertices)[index + 1..]
   }
+
+  // It's only refused for a triangle, or if the two neighbors are on one spot.
+  claim fails
+    == old (@vertices.size == 3
+      or @vertices[before(index, @vertices.size)].spot
+        == @vertices[after(index, @vertices.size)].spot)
 
   var rest = copy @vertices
   _ = rest.remove(index)
