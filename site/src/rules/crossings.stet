@@ -103,5 +103,8 @@ pub type SimplePath { pub readonly pieces: List<Piece> }
   claim self_crossings(@pieces).is_empty()
 
 pub fn SimplePath.of(take pieces: List<Piece>) -> SimplePath? {
+  claim (result is not none) == self_crossings(pieces).is_empty()
+  claim if result is some(path) { identical(path.pieces, pieces) }
+
   if self_crossings(pieces).is_empty() { SimplePath { pieces } } else { none }
 }

@@ -10,6 +10,10 @@ pub data Drawing { outer: List<Piece>, inner: SimplePath?, bounds: Bounds }
 pub fn Drawing.new(outline: Outline, inset: Inset) -> Drawing {
   // A flagged inset is left out, and a sound one never is.
   claim (result.inner is not none) == (inset is :sound(_))
+  claim if inset is :sound(path) { identical(result.inner, some(path)) }
+
+  // The outline is the fitted one, whatever became of the inset.
+  claim identical(result.outer, outline.pieces().filter(piece => piece.is_visible()))
 
   Drawing {
     outer: outline.pieces().filter(piece => piece.is_visible()),

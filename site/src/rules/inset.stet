@@ -43,6 +43,10 @@ data Slice { piece: Piece, source: Int, fits: Bool }
 data Detour { from: Point, to: Point, pieces: List<Piece>, lost_corners: Int }
 
 pub fn inset_of(outline: Outline, width: Distance) -> Inset {
+  // A border never goes missing without a flag.
+  claim (result is :off) == (width == 0)
+  claim if result is :sound(path) { not path.pieces.is_empty() and outline.tangles().is_empty() }
+
   if width == 0 { return :off }
   if not outline.tangles().is_empty() { return :flagged(Flaw { cause: :tangled_outline }) }
 
@@ -61,6 +65,9 @@ pub fn inset_of(outline: Outline, width: Distance) -> Inset {
 // Returns a narrower width that isn't flagged, though a hundredth more would be. It's 0 if there's
 // no room for any.
 pub fn narrow_to_fit(outline: Outline, flagged_width: Distance) -> Distance {
+  claim result < flagged_width or flagged_width == 0
+  claim result == 0 or inset_of(outline, result) is :sound(_)
+
   var fitting = 0, too_wide = flagged_width.units
   while too_wide - fitting > 1 {
     middle = (fitting + too_wide) / 2
