@@ -5,7 +5,7 @@ import ./design { Design }
 import ./piece { Line, Piece }
 import ./point { Point }
 import ./ring { after, before }
-import ./sharing { Amount, share_edges }
+import ./sharing { Amount, Share, share_edges }
 
 // Edges are shared out in millionths of a pixel.
 const units_per_pixel = 1e6
@@ -20,6 +20,19 @@ pub data Outline {
 }
 
 pub fn fit(design: Design) -> Outline {
+  claim result.corners.size == result.edges.size == design.vertices.size
+  claim every i, vertex in design.vertices {
+    next = design.vertices[after(i, design.vertices.size)]
+    result.corners[i].asked == vertex.radius
+      and identical(result.corners[i].vertex, vertex.spot.point())
+      and identical(result.edges[i], Line.between(vertex.spot.point(), next.spot.point()))
+  }
+
+  // The sharing that's drawn is the one that's proved.
+  claim every i, share in share_edges(result.edges.map(room), result.corners.map(want)) {
+    has_share(result.corners[i], share)
+  }
+
   points = design.points()
   count = points.size
   edges = List.filled_by(count, i => Line.between(points[i], points[after(i, count)]))
@@ -37,15 +50,37 @@ pub fn fit(design: Design) -> Outline {
   Outline { corners, edges, inward }
 }
 
-// Edges are rounded down and wants are rounded up, so what fits in whole units fits in pixels.
+// A corner is squeezed just when its share was cut short, by the same edge, and to that length.
+spec fn has_share(corner: Corner, share: Share) -> Bool {
+  squeeze = corner.squeeze else return share.forced_by is none
+  share.forced_by == squeeze.edge
+    and identical(squeeze.radius, F64(share.length) / 1e6 / corner.reach_per_radius())
+}
+
 fn squeeze_rivals(edit corners: List<Corner>, edges: [Line]) {
-  lengths = edges.map(edge => amount(((edge.length + noise) * units_per_pixel).floor()))
-  wants = corners.map(corner => amount(((corner.asked_reach() - noise) * units_per_pixel).ceil()))
-  for index, share in share_edges(lengths, wants) {
+  proved require every corner in corners { corner.squeeze is none }
+
+  claim corners.size == old corners.size
+  claim every i, corner in old corners {
+    identical(corners[i], Corner { ..corner, squeeze: corners[i].squeeze })
+  }
+
+  claim every i, share in share_edges(edges.map(room), corners.map(want)) {
+    has_share(corners[i], share)
+  }
+
+  for index, share in share_edges(edges.map(room), corners.map(want)) {
     edge = share.forced_by else continue
     radius = F64(share.length) / units_per_pixel / corners[index].reach_per_radius()
     corners[index].squeeze = Squeeze { edge, radius }
   }
+}
+
+// Edges are rounded down and wants are rounded up, so what fits in whole units fits in pixels.
+fn room(edge: Line) -> Amount { amount(((edge.length + noise) * units_per_pixel).floor()) }
+
+fn want(corner: Corner) -> Amount {
+  amount(((corner.asked_reach() - noise) * units_per_pixel).ceil())
 }
 
 fn amount(units: F64) -> Amount { Amount(units.to_int() else panic("a length isn't finite")) }
