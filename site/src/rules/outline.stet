@@ -7,6 +7,8 @@ import ./point { Point }
 import ./ring { after, before }
 import ./sharing { Amount, Share, share_edges }
 
+part outline_proof
+
 // Edges are shared out in millionths of a pixel.
 const units_per_pixel = 1e6
 
@@ -33,6 +35,11 @@ pub fn fit(design: Design) -> Outline {
     has_share(result.corners[i], share)
   }
 
+  // Two arcs never overlap on a shared edge, to a billionth of a pixel.
+  claim every i, edge in result.edges {
+    leave_room(result.corners[i], result.corners[after(i, result.edges.size)], edge)
+  }
+
   points = design.points()
   count = points.size
   edges = List.filled_by(count, i => Line.between(points[i], points[after(i, count)]))
@@ -47,7 +54,24 @@ pub fn fit(design: Design) -> Outline {
   })
 
   squeeze_rivals(edit corners, edges)
+  prove every i in 0..count { 0.0 <= edges[i].length <= longest_edge } by {
+    edges_are_bounded(design.vertices[i].spot, design.vertices[after(i, count)].spot)
+  }
+
+  spec rooms = edges.map(room)
+  proof arcs_never_overlap(corners, edges, rooms, share_edges(rooms, corners.map(want)))
   Outline { corners, edges, inward }
+}
+
+spec fn leave_room(first: Corner, second: Corner, edge: Line) -> Bool {
+  if has_sane_tangent(first) and has_sane_tangent(second) {
+    first.reach() + second.reach() <= edge.length + 1e-9
+  }
+}
+
+// The prover knows nothing of `tan`, so it's left to the tests that every corner has this.
+fn has_sane_tangent(corner: Corner) -> Bool {
+  not corner.can_be_rounded() or 1e-10 <= corner.reach_per_radius() <= 1e5
 }
 
 // A corner is squeezed just when its share was cut short, by the same edge, and to that length.
@@ -77,9 +101,16 @@ fn squeeze_rivals(edit corners: List<Corner>, edges: [Line]) {
 }
 
 // Edges are rounded down and wants are rounded up, so what fits in whole units fits in pixels.
-fn room(edge: Line) -> Amount { amount(((edge.length + noise) * units_per_pixel).floor()) }
+fn room(edge: Line) -> Amount {
+  claim is_rounded_down(edge, result)
+
+  amount(((edge.length + noise) * units_per_pixel).floor())
+}
 
 fn want(corner: Corner) -> Amount {
+  claim is_rounded_up(corner, result)
+
+  prove 0.0 <= F64(corner.asked) <= 10_001.0
   amount(((corner.asked_reach() - noise) * units_per_pixel).ceil())
 }
 
@@ -87,6 +118,9 @@ fn amount(units: F64) -> Amount { Amount(units.to_int() else panic("a length isn
 
 // Each corner's arc, and then what's left of the edge after it, even if they have no length.
 pub fn Outline.pieces(self) -> List<Piece> {
+  claim result.size == 2 * @corners.size
+  claim every i, corner in @corners { identical(result[2 * i], corner.arc(corner.radius())) }
+
   var pieces = List<Piece>()
   for index, corner in @corners {
     edge = @edges[index]

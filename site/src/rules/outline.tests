@@ -1,4 +1,5 @@
-import ./design { Spot }
+import math { pi }
+import ./design { Spot, Vertex }
 import ./samples { Scribble, card, scribble, shape }
 
 fn radii(design: Design) -> List<F64> {
@@ -82,4 +83,21 @@ test "it doesn't matter which way the corners are listed" (corners: [Scribble; 6
   forward = fit(scribble(corners) else return).corners
   backward = fit(scribble(corners.reversed()) else return).corners.reversed()
   for index, corner in forward { expect corner.reach().is_near(backward[index].reach(), 1e-4) }
+}
+
+test "the tangent that the proof relies on is in range for any turn" (turn: i16) {
+  corner = Corner { vertex: Point(0, 0), heading: Point(1, 0), turn: 0, bend: :straight, asked: 0 }
+  for angle in [pi * F64(turn) / 32_768.0, 1e-9, pi - 1e-4] {
+    for near in [-1e-5, -9e-10, 0.0, 9e-5] {
+      expect has_sane_tangent(Corner {
+        ..corner,
+        turn: angle + near,
+        bend: Bend.of_turn(angle + near),
+      })
+    }
+  }
+}
+
+test "and so it is at each corner of any design" (vertices: [Vertex; 5]) {
+  expect fit(Design(vertices, 0) catch _ { return }).corners.all(has_sane_tangent)
 }
