@@ -101,3 +101,52 @@ test "the tangent that the proof relies on is in range for any turn" (turn: i16)
 test "and so it is at each corner of any design" (vertices: [Vertex; 5]) {
   expect fit(Design(vertices, 0) catch _ { return }).corners.all(has_sane_tangent)
 }
+
+// A plain model of how far each arc reaches along its edges, with no angles and no whole units. All
+// the arcs grow together, and those at the ends of an edge stop when it fills.
+fn plain_reaches(design: Design) -> List<F64> {
+  points = design.vertices.map(it => Point(F64(it.spot.x), F64(it.spot.y)))
+  count = points.size
+  var reaches = List.filled_by(count, i => {
+    arriving = points[(i + count - 1) % count].direction_to(points[i])
+    leaving = points[i].direction_to(points[(i + 1) % count])
+    (across, along) = ((leaving - arriving).length(), (leaving + arriving).length())
+    if along < 1e-4 { 0.0 } else { F64(design.vertices[i].radius) * across / along }
+  })
+
+  var is_stopped = List.filled(count, false)
+  for _ in 0..count {
+    var fullest = 0, scale = 1.0
+    for edge in 0..count {
+      ends: List<Int> = [edge, (edge + 1) % count]
+      taken = ends.filter(i => is_stopped[i]).sum(i => reaches[i])
+      wanted = ends.filter(i => not is_stopped[i]).sum(i => reaches[i])
+      left = points[ends[0]].distance_to(points[ends[1]]) - taken
+      if wanted > 1e-7 and left / wanted < scale { (fullest, scale) = (edge, left / wanted) }
+    }
+
+    if scale == 1.0 { break }
+    for i in [fullest, (fullest + 1) % count] {
+      if not is_stopped[i] { (reaches[i], is_stopped[i]) = (reaches[i] * scale, true) }
+    }
+  }
+
+  reaches
+}
+
+fn check_against_model(design: Design) {
+  pieces = fit(design).pieces()
+  for i, reach in plain_reaches(design) {
+    for end in [pieces[2 * i].start(), pieces[2 * i].end()] {
+      expect end.distance_to(design.points()[i]).is_near(reach, 1e-5)
+    }
+  }
+}
+
+test "the arcs that are drawn match a plain model" (corners: [Scribble; 6]) {
+  check_against_model(scribble(corners) else return)
+}
+
+test "and they do over the whole range of numbers" (vertices: [Vertex; 5]) {
+  check_against_model(Design(vertices, 0) catch _ { return })
+}
