@@ -14,6 +14,18 @@ pub data Drag { grip: Grip, pressed: Point, scale: F64 }
 
 // `design` has to be as it was at the press, so that nothing builds up as the pointer wanders.
 pub fn Drag.apply(self, edit design: Design, pointer: Point, snap: Snap) {
+  claim design.border == old design.border
+
+  // Only a radius handle changes a request, and then it changes nothing else.
+  claim every i, vertex in old design.vertices {
+    match @grip {
+      :vertex(_) | :edge(_) => design.vertices[i].radius == vertex.radius
+      :radius(index) =>
+        design.vertices[i].spot == vertex.spot and (i == index or design.vertices[i] == vertex)
+      :midpoint(edge) => fails or design.vertices[if i <= edge { i } else { i + 1 }] == vertex
+    }
+  }
+
   travel = pointer - @pressed
   match @grip {
     :vertex(index) => @move_vertex(edit design, index, travel, snap)
