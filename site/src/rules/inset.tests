@@ -1,4 +1,4 @@
-import ./design { Coordinate, Design, Spot, Vertex }
+import ./design { Coordinate, Design, Spot, Vertex, distance_near }
 import ./drawing { Drawing }
 import ./outline { fit }
 import ./path_data { closed_path }
@@ -211,6 +211,61 @@ test "a wedge is flagged just when its end is lost and its sides are under 30° 
   // The margin is for the corners, which are rounded to two decimals.
   if degrees < 30.0 and half_end < covered - 0.02 { expect found == :crosses_itself }
   if degrees > 30.0 or half_end > covered + 0.02 { expect found is none }
+}
+
+// The limit is half of the neck's width, and the margin is for corners rounded to two decimals.
+fn check_neck(design: Design, across: F64, further: u8) {
+  (outline, limit) = (fit(design), across / 2.0)
+  for margin in [0.03, 0.03 + F64(further) / 8.0] {
+    expect inset_of(outline, distance_near(max(limit - margin, 0.01))) is :sound(_)
+    :flagged(flaw) = inset_of(outline, distance_near(limit + margin)) else panic("it isn't flagged")
+    expect flaw.cause == :crosses_itself and not flaw.marks.is_empty()
+  }
+
+  expect F64(narrow_to_fit(outline, distance_near(limit + 30.0))).is_near(limit, 0.03)
+}
+
+test "a neck between two inward corners is flagged just when the borders meet" (
+  gap: u8,
+  shift: i8,
+  pose: Pose,
+  radius: u8,
+  further: u8,
+) {
+  (left, right) = (Point(0, 0), Point(F64(gap) + 1.0, F64(shift) / 256.0 * (F64(gap) + 1.0)))
+  points = [
+    left + Point(-900, -1200), right + Point(900, -1200), right,
+    right + Point(900, 1200), left + Point(-900, 1200), left,
+  ]
+
+  // The sides slope by 3 in 4, so each arc's center is 5/4 of its radius behind its corner.
+  behind = Point(F64(radius) * 1.25, 0)
+  across = (left - behind).distance_to(right + behind) - 2.0 * F64(radius)
+  check_neck(posed(points, pose, radius, 0), across, further)
+}
+
+test "so is a neck between an inward corner and a side" (
+  gap: u8,
+  pose: Pose,
+  radius: u8,
+  further: u8,
+) {
+  tip = Point(F64(gap) + 1.0, 0)
+  points = [Point(0, -1200), tip + Point(900, -1200), tip, tip + Point(900, 1200), Point(0, 1200)]
+  check_neck(posed(points, pose, radius, 0), tip.x + F64(radius) / 4.0, further)
+}
+
+test "so is a neck that's a corridor" (gap: u8, length: u8, pose: Pose, radius: u8, further: u8) {
+  (x, y) = (F64(length) + 1.0, (F64(gap) + 1.0) / 2.0)
+  lobe: List<Point> = [
+    Point(x, -y),
+    Point(x, -500),
+    Point(900, -500),
+    Point(900, 500),
+    Point(x, 500),
+    Point(x, y),
+  ]
+  check_neck(posed(lobe + lobe.map(point => -point), pose, radius, 0), 2.0 * y, further)
 }
 
 // The checks below use short chords in place of arcs, and none of the inset's own geometry.
