@@ -1,8 +1,9 @@
 import ./design { Coordinate, Design, Spot, Vertex, distance_near }
 import ./drawing { Drawing }
+import ./measure { chords, depth, straddles }
 import ./outline { fit }
 import ./path_data { closed_path }
-import ./samples { Scribble, card, scribble, shape, star }
+import ./samples { Scribble, card, island, scribble, shape, star }
 
 fn inset(design: Design) -> Inset { inset_of(fit(design), design.border) }
 
@@ -268,32 +269,6 @@ test "so is a neck that's a corridor" (gap: u8, length: u8, pose: Pose, radius: 
   check_neck(posed(lobe + lobe.map(point => -point), pose, radius, 0), 2.0 * y, further)
 }
 
-// The checks below use short chords in place of arcs, and none of the inset's own geometry.
-fn chords(path: [Piece], per_arc: Int) -> List<(Point, Point)> {
-  path.filter(piece => piece.length() > 1e-9).flat_map(piece => {
-    count = if piece is :arc(_) { per_arc } else { 1 }
-    List.filled_by(count, i => (piece.at(F64(i) / F64(count)), piece.at(F64(i + 1) / F64(count))))
-  })
-}
-
-// How far inside the chords a point is, which is negative if it's outside.
-fn depth(point: Point, path: [(Point, Point)]) -> F64 {
-  var nearest = F64.infinity(), winding = 0.0
-  for (a, b) in path {
-    along = ((point - a).dot(b - a) / (b - a).dot(b - a)).clamp(0.0, 1.0)
-    nearest = min(nearest, point.distance_to(a + (b - a) * along))
-    winding += (a - point).turn_to(b - point)
-  }
-
-  if winding.abs() > pi { nearest } else { -nearest }
-}
-
-fn straddles(line: (Point, Point), other: (Point, Point)) -> Bool {
-  heading = line.0.direction_to(line.1)
-  (a, b) = (heading.cross(other.0 - line.0), heading.cross(other.1 - line.0))
-  min(a, b) < -0.01 and max(a, b) > 0.01
-}
-
 // Finds the piece of the outline that each piece of the inset runs along, and looks at the corners
 // between one and the next. A corner that's only partly skipped is left out.
 fn skips_an_arm(outline: Outline, inner: [Piece]) -> Bool {
@@ -342,6 +317,11 @@ test "a sound inset is closed, even and uncrossed, and skips no arm" (
 test "so is that of any polygon at all" (corners: [Scribble; 5], border: u8) {
   set_time_limit(120s)
   check_if_sound(scribble(corners, border % 64) else return)
+}
+
+test "and that of an island" (seed: u32) {
+  set_time_limit(120s)
+  check_if_sound(island(seed) else return)
 }
 
 test "a thin border is never flagged in a roomy shape" (corners: [Scribble; 8], border: u8) {

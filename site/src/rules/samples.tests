@@ -1,6 +1,7 @@
 // Shapes for the tests to share.
 import math { tau }
-import ./design { Coordinate, Design, Distance, Pixels, Spot, Vertex }
+import random
+import ./design { Coordinate, Design, Distance, Pixels, Spot, Vertex, distance_near }
 import ./point { Point }
 
 // Each corner is its x, its y and its radius.
@@ -38,4 +39,31 @@ pub fn star(corners: [Scribble], border: u8 = 0) -> Design? {
   })
 
   Design(vertices, Pixels(border)) catch _ { return none }
+}
+
+// A square of 200 with up to two corners pushed in from each side, so it often has necks, arms and
+// deep notches, and sometimes crosses itself. Half are on a coarse grid, where sides can be parallel
+// and borders can meet exactly.
+pub fn island(seed: u32) -> Design? {
+  var rng = random.new(seed), points = List<Point>()
+  for side in 0..4 {
+    along = Point.at_angle(tau * F64(side) / 4.0)
+    start = Point(100, 100) - (along + along.turned_right()) * 100.0
+    points.push(start + (along * rng.float() + along.turned_right() * rng.float()) * 30.0)
+    count = rng.below(3)
+    for part in 0..count {
+      distance = 40.0 + 120.0 * (F64(part) + rng.float()) / F64(count)
+      dent = rng.float() * if side % 2 == 0 { 120.0 } else { 40.0 }
+      points.push(start + along * distance + along.turned_right() * dent)
+    }
+  }
+
+  if rng.below(2) == 0 { points.reverse() }
+  step: Pixels = if rng.below(2) == 0 { 5 } else { 0.01 }
+  vertices = points.map(point => Vertex {
+    spot: Spot.near(point, step: step * 4),
+    radius: distance_near(rng.float() * 45.0 - 15.0, step: step),
+  })
+
+  Design(vertices, distance_near(3.0 + rng.float() * 42.0, step: step)) catch _ { return none }
 }
