@@ -1,7 +1,10 @@
-import ./design { Design }
+import ./design { Design, Distance, Vertex }
 import ./inset { inset_of }
+import ./measure { chords }
 import ./outline { fit }
-import ./samples { card, shape }
+import ./point { Point }
+import ./readers { Stroke, read_back }
+import ./samples { Scribble, card, island, scribble, shape }
 
 fn written(format: Format, design: Design) -> Text {
   format.write(Drawing(fit(design), inset_of(fit(design), design.border)))
@@ -58,4 +61,88 @@ test "an arc that's nearly a half turn is written in two" {
 test "a shape that has collapsed into a line can still be written" {
   expect written(:svg, shape([(0, 0, 9), (50, 0, 9), (99, 0, 9)], 2))
     .contains("M0 0 L50 0 L99 0 L0 0 Z")
+}
+
+// An end may be off by its rounding, and by a piece too short to export. Near a half turn, SVG
+// magnifies that in the middle of an arc.
+fn check_strokes(format: Format, strokes: [Stroke], pieces: [Piece], origin: Point) {
+  var next = 0
+  for piece in pieces.filter(it => it.length() >= 0.002) {
+    to = strokes[next].to + origin
+    parts: List<Piece> = if format != :dxf and piece.turn().abs() > 3.0 {
+      [piece.between(0.0, 0.5), piece.between(0.5, 1.0)]
+    } else {
+      [piece]
+    }
+
+    for part in parts {
+      stroke = strokes[next]
+      expect stroke.is_arc == (part is :arc(_))
+      expect (stroke.from + origin).distance_to(part.start()) < 0.01
+      expect (stroke.to + origin).distance_to(part.end()) < 0.01
+      expect (stroke.middle + origin).distance_to(part.at(0.5)) < 0.02
+      next += 1
+    }
+  }
+
+  expect next == strokes.size
+  expect next == 0 or strokes[next - 1].to.distance_to(strokes[0].from) < 0.01
+}
+
+// It's compared with what was fitted, and not with the Drawing, so that's checked too.
+fn check_exports(design: Design) {
+  outline = fit(design)
+  inset = inset_of(outline, design.border)
+  drawing = Drawing(outline, inset)
+  box = drawing.bounds
+  sampled = Bounds.around(chords(outline.pieces(), 256).map(chord => chord.0))
+  slack = 1e-6 + 1e-4 * box.extent().length()
+  expect box.low.distance_to(sampled.low) < slack and box.high.distance_to(sampled.high) < slack
+
+  for format in Format.all {
+    picture = read_back(format, format.write(drawing))
+    origin = if format == :dxf { Point(box.low.x, box.high.y) } else { box.low }
+    if picture.size is some(size) { expect size.distance_to(box.high - box.low) < 0.001 }
+    check_strokes(format, picture.outer, outline.pieces(), origin)
+    if inset is :sound(path) {
+      check_strokes(
+        format,
+        picture.inner else panic("a sound inset is missing"),
+        path.pieces,
+        origin,
+      )
+    } else {
+      expect picture.inner is none
+    }
+  }
+}
+
+test "each export of an island reads back as the shape that was fitted" (seed: u32) {
+  check_exports(island(seed) else return)
+}
+
+test "so does that of any polygon at all" (corners: [Scribble; 5], border: u8) {
+  check_exports(scribble(corners, border % 32) else return)
+}
+
+test "and over the whole range of numbers" (vertices: [Vertex; 4], border: Distance) {
+  check_exports(Design(vertices, border) catch _ { return })
+}
+
+test "so does an arc that's nearly too small for three decimals" {
+  check_exports(shape([(0.05, 0, 0), (0.05, 0.02, 0), (0.05, 0.01, 0.02), (0.04, 0.05, 0.01)]))
+  check_exports(shape([(0.05, 0.05, 0.01), (0.1, 0.07, 0.44), (0.1, 0, 0), (0.06, 0.05, 0)]))
+}
+
+test "so do a sliver that's rounded away to nothing, and the largest circle" {
+  check_exports(shape([(0, 0, 9), (0.3, 0.01, 9), (0.61, 0.02, 9)]))
+  check_exports(
+    shape(
+      [
+        (-10_000, -10_000, 10_000), (10_000, -10_000, 10_000), (10_000, 10_000, 10_000),
+        (-10_000, 10_000, 10_000),
+      ],
+      0.01,
+    )
+  )
 }
