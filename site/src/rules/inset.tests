@@ -341,3 +341,37 @@ test "a corner that's very nearly straight doesn't upset it" (rise: i8, radius: 
 test "an overshoot that's too small to see is still trimmed" {
   expect cause(shape([(0, 0, 9999), (3000, -1.01, 0), (9000, 0, 5), (4000, 9000, 0)], 2)) is none
 }
+
+// Once it's turned and rounded to two decimals, each added corner is a hair inward or outward.
+test "corners that are added along a square's sides never flag it" (
+  added: u8,
+  size: u8,
+  pose: Pose,
+  radius: u8,
+  border: u8,
+) {
+  set_time_limit(120s)
+  (per_side, half) = (Int(added) % 25 + 1, 2.0 * F64(border) + 20.0 * F64(size) + 1.0)
+  points = List.filled_by(4 * per_side, i => {
+    along = Point.at_angle(F64(i / per_side) * pi / 2.0)
+    (along * (2.0 * F64(i % per_side) / F64(per_side) - 1.0) - along.turned_right()) * half
+  })
+
+  expect cause(posed(points, pose, radius, border)) is none
+}
+
+test "a regular polygon of up to 100 corners has an inset until the border reaches its middle" (
+  added: u8,
+  size: u8,
+  pose: Pose,
+  radius: u8,
+  border: u8,
+) {
+  set_time_limit(120s)
+  (count, inradius) = (3 + Int(added) % 98, F64(size) + 1.5)
+  step = 2.0 * pi / F64(count)
+  points =
+    List.filled_by(count, i => Point.at_angle(step * F64(i)) * (inradius / (step / 2.0).cos()))
+  found = cause(posed(points, pose, radius, border))
+  if F64(border) < inradius { expect found is none } else { expect found == :no_room }
+}
