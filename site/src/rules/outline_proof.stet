@@ -8,8 +8,11 @@ const most_room = 31_000_000_000
 proof fn edges_are_bounded(from: design.Spot, to: design.Spot) {
   claim 0.0 <= Line.between(from.point(), to.point()).length <= longest_edge
 
-  prove from.point().x.abs() <= 10_001.0 and from.point().y.abs() <= 10_001.0
-  prove to.point().x.abs() <= 10_001.0 and to.point().y.abs() <= 10_001.0
+  // Both ends are still in range once they're floats.
+  prove from.point().x.abs() <= 10_001.0
+    and from.point().y.abs() <= 10_001.0
+    and to.point().x.abs() <= 10_001.0
+    and to.point().y.abs() <= 10_001.0
 }
 
 spec fn is_rounded_down(edge: Line, units: Amount) -> Bool {

@@ -39,7 +39,10 @@ fn read_css(text: Str) -> Picture {
   shape = between(text, `.shape {`, "}")
   has_inset = text.split_text("clip-path").list().size > 2
   Picture {
-    size: Point(number(between(shape, "width: ", "px;")), number(between(shape, "height: ", "px;"))),
+    size: Point(
+      number(between(shape, "width: ", "px;")),
+      number(between(shape, "height: ", "px;")),
+    ),
     outer: read_clip(shape),
     inner: if has_inset { read_clip(between(text, `.shape::before {`, "}")) } else { none },
   }
@@ -78,10 +81,16 @@ fn rise_of_arc(radius: F64, half_chord: F64) -> F64 {
   radius - (radius * radius - half_chord * half_chord).sqrt()
 }
 
-// The middle is `rise` to the right of the chord. SVG allows an arc whose ends are the same, and draws nothing.
+// The middle is `rise` to the right of the chord. SVG allows an arc whose ends are the same, and
+// draws nothing.
 fn bowed(from: Point, to: Point, rise: F64, is_arc: Bool) -> Stroke {
   if from == to { return Stroke { from, middle: from, to, is_arc } }
-  Stroke { from, middle: from.halfway_to(to) + from.direction_to(to).turned_right() * rise, to, is_arc }
+  Stroke {
+    from,
+    middle: from.halfway_to(to) + from.direction_to(to).turned_right() * rise,
+    to,
+    is_arc,
+  }
 }
 
 // Each entity is its values by their codes, and starts at a code of 0.

@@ -42,8 +42,8 @@ pub fn star(corners: [Scribble], border: u8 = 0) -> Design? {
 }
 
 // A square of 200 with up to two corners pushed in from each side, so it often has necks, arms and
-// deep notches, and sometimes crosses itself. Half are on a coarse grid, where sides can be parallel
-// and borders can meet exactly.
+// deep notches, and sometimes crosses itself. Half are on a coarse grid, where sides can be
+// parallel and borders can meet exactly.
 pub fn island(seed: u32) -> Design? {
   var rng = random.new(seed), points = List<Point>()
   for side in 0..4 {
