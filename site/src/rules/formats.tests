@@ -63,8 +63,8 @@ test "a shape that has collapsed into a line can still be written" {
     .contains("M0 0 L50 0 L99 0 L0 0 Z")
 }
 
-// An end may be off by its rounding, and by a piece too short to export. Near a half turn, SVG
-// magnifies that in the middle of an arc.
+// One end is only off by its rounding, and the other also by any piece that was too short to
+// export. Near a half turn, SVG magnifies that in the middle of an arc.
 fn check_strokes(format: Format, strokes: [Stroke], pieces: [Piece], origin: Point) {
   var next = 0
   for piece in pieces.filter(it => it.length() >= 0.002) {
@@ -78,8 +78,9 @@ fn check_strokes(format: Format, strokes: [Stroke], pieces: [Piece], origin: Poi
     for part in parts {
       stroke = strokes[next]
       expect stroke.is_arc == (part is :arc(_))
-      expect (stroke.from + origin).distance_to(part.start()) < 0.01
-      expect (stroke.to + origin).distance_to(part.end()) < 0.01
+      start_error = (stroke.from + origin).distance_to(part.start())
+      end_error = (stroke.to + origin).distance_to(part.end())
+      expect min(start_error, end_error) < 0.001 and max(start_error, end_error) < 0.01
       expect (stroke.middle + origin).distance_to(part.at(0.5)) < 0.02
       next += 1
     }

@@ -66,3 +66,11 @@ test "the help lists the keys, which do nothing behind it" {
   tab.press("escape")
   expect tab.count(role(:dialog)) == 0 and radii(tab) == first_radii
 }
+
+test "a squeezed radius is stepped from its request, and not from what fitted" {
+  tab = open_tab("/")
+  tab.press_in(stage, "]")
+  expect radii(tab)[1].ends_with(" of 73")
+  tab.press_in(stage, "[")
+  expect radii(tab) == first_radii
+}
