@@ -1,5 +1,6 @@
+import ./crossings { self_crossings }
 import ./design { Design, Distance, Vertex }
-import ./inset { inset_of }
+import ./inset { inset_of, narrow_to_fit }
 import ./measure { chords }
 import ./outline { fit }
 import ./point { Point }
@@ -146,4 +147,21 @@ test "so do a sliver that's rounded away to nothing, and the largest circle" {
       0.01,
     )
   )
+}
+
+fn narrowed(take design: Design) -> Design {
+  design.set_border(narrow_to_fit(fit(design), design.border))
+  design
+}
+
+fn crossings_of(strokes: [Stroke]) -> List<Point> {
+  self_crossings(strokes.filter_map(stroke => stroke.piece()))
+}
+
+test "a neck that's been narrowed to fit doesn't cross itself in the SVG" {
+  design = narrowed(
+    shape([(40, 10, 10), (70, 40, 52), (60, 80, 35), (-120, -180, 20), (150, -20, 53)], 20)
+  )
+  inner = read_back(:svg, written(:svg, design)).inner else panic("there's no inset")
+  expect crossings_of(inner).is_empty()
 }

@@ -1,10 +1,25 @@
 // Reads each export back, as another program would. It follows the formats' own rules, and uses
 // nothing of the writers'. Text that's out of place is a panic.
 import ./formats { Format }
+import ./piece { Arc, Line, Piece }
 import ./point { Point }
 
 // A line or an arc, given as three points on it.
 pub data Stroke { from: Point, middle: Point, to: Point, is_arc: Bool }
+
+// What's drawn through the three points, which is nothing if they're the same.
+pub fn Stroke.piece(self) -> Piece? {
+  if @from == @to { return none }
+  (near, far) = (@middle - @from, @to - @from)
+  if not @is_arc or near.cross(far).abs() < 1e-12 { return :line(Line.between(@from, @to)) }
+  spoke = (far * near.dot(near) - near * far.dot(far)).turned_right() / (2.0 * near.cross(far))
+  :arc(Arc {
+    center: @from - spoke,
+    radius: spoke.length(),
+    start_angle: spoke.angle(),
+    sweep: 2.0 * near.turn_to(far - near),
+  })
+}
 
 // A DXF states no size.
 pub data Picture { size: Point?, outer: List<Stroke>, inner: List<Stroke>? }
