@@ -5,9 +5,6 @@ import ./point { Bounds, Point }
 // Pieces that come this close are touching.
 const touching = 1e-8
 
-// A path isn't crossing itself where it has gone less than this far in between, as at a joint.
-const shortest_loop = 1e-4
-
 // Crossings that are closer together than this are reported as one.
 const same_crossing = 0.5
 
@@ -35,8 +32,9 @@ pub fn meetings(pieces: [Piece]) -> List<Meeting> {
   found
 }
 
-// The points where a closed path crosses or touches itself.
-pub fn self_crossings(path: [Piece]) -> List<Point> {
+// The points where a closed path crosses or touches itself. It isn't doing so where it has gone
+// less than `shortest_loop` in between, as at a joint.
+pub fn self_crossings(path: [Piece], shortest_loop: F64 = 1e-4) -> List<Point> {
   var starts: List<F64> = [0.0]
   for index, piece in path { starts.push(starts[index] + piece.length()) }
 

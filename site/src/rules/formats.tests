@@ -1,5 +1,5 @@
 import ./crossings { self_crossings }
-import ./design { Design, Distance, Vertex }
+import ./design { Design, Distance, Pixels, Vertex }
 import ./inset { inset_of, narrow_to_fit }
 import ./measure { chords }
 import ./outline { fit }
@@ -91,6 +91,11 @@ fn check_strokes(format: Format, strokes: [Stroke], pieces: [Piece], origin: Poi
   expect next == 0 or strokes[next - 1].to.distance_to(strokes[0].from) < 0.01
 }
 
+// A joint may be a hundredth of a pixel out, so a shorter kink isn't a crossing.
+fn crossings_of(strokes: [Stroke]) -> List<Point> {
+  self_crossings(strokes.filter_map(stroke => stroke.piece()), shortest_loop: 0.01)
+}
+
 // It's compared with what was fitted, and not with the Drawing, so that's checked too.
 fn check_exports(design: Design) {
   outline = fit(design)
@@ -107,12 +112,9 @@ fn check_exports(design: Design) {
     if picture.size is some(size) { expect size.distance_to(box.high - box.low) < 0.001 }
     check_strokes(format, picture.outer, outline.pieces(), origin)
     if inset is :sound(path) {
-      check_strokes(
-        format,
-        picture.inner else panic("a sound inset is missing"),
-        path.pieces,
-        origin,
-      )
+      inner = picture.inner else panic("a sound inset is missing")
+      check_strokes(format, inner, path.pieces, origin)
+      expect crossings_of(inner).is_empty()
     } else {
       expect picture.inner is none
     }
@@ -154,14 +156,41 @@ fn narrowed(take design: Design) -> Design {
   design
 }
 
-fn crossings_of(strokes: [Stroke]) -> List<Point> {
-  self_crossings(strokes.filter_map(stroke => stroke.piece()))
-}
-
 test "a neck that's been narrowed to fit doesn't cross itself in the SVG" {
   design = narrowed(
     shape([(40, 10, 10), (70, 40, 52), (60, 80, 35), (-120, -180, 20), (150, -20, 53)], 20)
   )
   inner = read_back(:svg, written(:svg, design)).inner else panic("there's no inset")
   expect crossings_of(inner).is_empty()
+}
+
+// The neck is exactly as wide as its two borders, until one side slides a little along the other.
+test "nor does any neck that's open by less than the exports' last decimal" (
+  slide: u8,
+  slips: [i8; 4],
+  radius: u8,
+  border: u8,
+) {
+  (width, r) = (Pixels(border) + 20, Pixels(radius))
+  x = slips.map(slip => Pixels(slip) + 900)
+  design = shape(
+    [
+      (-x[0], -1200, r),
+      (x[1], -1200, r),
+      (width * 2, Pixels.units(Int(slide) % 20 + 1), 0),
+      (x[2], 1200, r),
+      (-x[3], 1200, r),
+      (0, 0, 0),
+    ],
+    width,
+  )
+  check_exports(design)
+  expect inset_of(fit(design), width - 0.01) is :sound(_)
+}
+
+test "nor does the widest border that an island has room for" (seed: u32) {
+  set_time_limit(120s)
+  var design = island(seed) else return
+  design.set_border(120)
+  check_exports(narrowed(design))
 }
