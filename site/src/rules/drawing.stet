@@ -15,6 +15,9 @@ pub fn Drawing.new(outline: Outline, inset: Inset) -> Drawing {
   // The outline is the fitted one, whatever became of the inset.
   claim identical(result.outer, outline.pieces().filter(piece => piece.is_visible()))
 
+  // The exports round from these bounds, and so did the search that found the inset sound.
+  claim identical(result.bounds, bounds_of(outline.pieces()))
+
   Drawing {
     outer: outline.pieces().filter(piece => piece.is_visible()),
     inner: if inset is :sound(path) { path } else { none },

@@ -3,7 +3,7 @@ import ./drawing { Drawing }
 import ./path_data { closed_path }
 import ./piece { Piece }
 import ./point { Bounds }
-import ./words { short }
+import ./rounding { bulge_text, length_text }
 
 pub table Format | label: Str | hint: Str {
   svg            | "SVG"      | "Each outline is a path of its own, for a design tool or a web page."
@@ -25,7 +25,7 @@ pub fn Format.write(self, drawing: Drawing) -> Text {
 
 fn width_and_height(drawing: Drawing) -> (Text, Text) {
   extent = drawing.bounds.extent()
-  (short(extent.x, places: 3), short(extent.y, places: 3))
+  (length_text(extent.x), length_text(extent.y))
 }
 
 fn svg_lines(drawing: Drawing) -> List<Text> {
@@ -79,15 +79,13 @@ fn dxf_lines(drawing: Drawing) -> List<Text> {
   lines + ["0\nENDSEC", "0\nEOF"]
 }
 
-// In DXF, y grows upward, and a vertex's bulge is the tangent of a quarter of the counterclockwise
-// turn that follows it.
+// In DXF, y grows upward.
 fn polyline(layer: Str, pieces: [Piece], bounds: Bounds) -> List<Text> {
   var lines: List<Text> = ["0\nPOLYLINE", "8\n{layer}", "66\n1", "70\n1"]
   for piece in pieces {
-    x = short(piece.start().x - bounds.low.x, places: 3)
-    y = short(bounds.high.y - piece.start().y, places: 3)
-    bulge = short((-piece.turn() / 4.0).tan(), places: 8)
-    lines += ["0\nVERTEX", "8\n{layer}", "10\n{x}", "20\n{y}", "42\n{bulge}"]
+    x = length_text(piece.start().x - bounds.low.x)
+    y = length_text(bounds.high.y - piece.start().y)
+    lines += ["0\nVERTEX", "8\n{layer}", "10\n{x}", "20\n{y}", "42\n{bulge_text(piece)}"]
   }
 
   lines + ["0\nSEQEND", "8\n{layer}"]

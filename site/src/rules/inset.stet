@@ -7,14 +7,12 @@ import math { pi }
 import ./crossings { SimplePath, meetings, self_crossings }
 import ./design { Distance, Pixels }
 import ./outline { Outline }
-import ./piece { Piece }
+import ./piece { Piece, bounds_of }
 import ./point { Point }
+import ./rounding { crossings_once_rounded, widest_gap }
 
 // What rounding can take off a distance.
 const noise = 1e-9
-
-// Slivers that are too short to export are dropped too, and may leave a gap this wide.
-const widest_gap = 0.01
 
 // An outline that turns further than this has sides that are less than 30° from parallel.
 const sharpest_chamfer = pi * 150.0 / 180.0
@@ -47,6 +45,11 @@ pub fn inset_of(outline: Outline, width: Distance) -> Inset {
   claim (result is :off) == (width == 0)
   claim if result is :sound(path) { not path.pieces.is_empty() and outline.tangles().is_empty() }
 
+  // A sound inset is still uncrossed once an export has rounded it.
+  claim if result is :sound(path) {
+    crossings_once_rounded(path.pieces, bounds_of(outline.pieces())).is_empty()
+  }
+
   if width == 0 { return :off }
   if not outline.tangles().is_empty() { return :flagged(Flaw { cause: :tangled_outline }) }
 
@@ -55,7 +58,11 @@ pub fn inset_of(outline: Outline, width: Distance) -> Inset {
   if intact.is_empty() { return :flagged(Flaw { cause: :no_room }) }
 
   pinches = detours(outline, slices).filter(detour => not detour.is_a_corner())
-  if pinches.is_empty() and SimplePath.of(intact) is some(path) { return :sound(path) }
+  if pinches.is_empty() and SimplePath.of(intact) is some(path) {
+    grazes = crossings_once_rounded(path.pieces, bounds_of(outline.pieces()))
+    if grazes.is_empty() { return :sound(path) }
+    return :flagged(Flaw { cause: :crosses_itself, marks: grazes, intact })
+  }
 
   marks = if pinches.is_empty() { self_crossings(intact) } else { pinches.map(it => it.from) }
   broken = pinches.flat_map(pinch => pinch.pieces)
