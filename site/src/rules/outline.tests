@@ -30,6 +30,11 @@ test "arcs that fit exactly aren't squeezed" {
   expect fit(card([50, 50, 50, 50.01])).crowded_edges() == [3]
 }
 
+test "nor are they on a slanted edge" {
+  pill = shape([(40, 0, 50), (340, 0, 50), (300, 100, 50), (0, 100, 50)])
+  expect fit(pill).crowded_edges().is_empty()
+}
+
 test "an inward corner is inward whichever way the polygon runs" {
   clockwise = shape([(0, 0, 5), (50, 40, 5), (100, 0, 5), (50, 100, 5)])
   counterclockwise = shape([(100, 0, 5), (50, 40, 5), (0, 0, 5), (50, 100, 5)])
