@@ -40,6 +40,10 @@ pub fn fit(design: Design) -> Outline {
     leave_room(result.corners[i], result.corners[after(i, result.edges.size)], edge)
   }
 
+  // A request is only cut short by an edge that's too short in pixels, and by more than a float's
+  // last bits.
+  claim every corner in result.corners { is_rightly_squeezed(corner, result.corners, result.edges) }
+
   points = design.points()
   count = points.size
   edges = List.filled_by(count, i => Line.between(points[i], points[after(i, count)]))
@@ -66,6 +70,18 @@ pub fn fit(design: Design) -> Outline {
 spec fn leave_room(first: Corner, second: Corner, edge: Line) -> Bool {
   if has_sane_tangent(first) and has_sane_tangent(second) {
     first.reach() + second.reach() <= edge.length + 1e-9
+  }
+}
+
+spec fn is_rightly_squeezed(corner: Corner, corners: [Corner], edges: [Line]) -> Bool {
+  edge = corner.squeeze?.edge else return true
+  0 <= edge < edges.size
+    and ask_too_much(corners[edge], corners[after(edge, edges.size)], edges[edge])
+}
+
+spec fn ask_too_much(first: Corner, second: Corner, edge: Line) -> Bool {
+  if has_sane_tangent(first) and has_sane_tangent(second) {
+    first.asked_reach() + second.asked_reach() > edge.length + 2e-10
   }
 }
 

@@ -1,5 +1,5 @@
 import math { pi }
-import ./design { Spot, Vertex }
+import ./design { Pixels, Spot, Vertex }
 import ./samples { Scribble, card, scribble, shape }
 
 fn radii(design: Design) -> List<F64> {
@@ -33,6 +33,19 @@ test "arcs that fit exactly aren't squeezed" {
 test "nor are they on a slanted edge" {
   pill = shape([(40, 0, 50), (340, 0, 50), (300, 100, 50), (0, 100, 50)])
   expect fit(pill).crowded_edges().is_empty()
+}
+
+test "half of a trapezoid's height is a radius that just fits, however its ends slant" (
+  left: i8,
+  right: i8,
+  size: u8,
+) {
+  r = Pixels(size) + 1
+  var pill =
+    shape([(Pixels(left), 0, r), (Pixels(right) + 2000, 0, r), (2000, r * 2, r), (0, r * 2, r)])
+  expect fit(pill).crowded_edges().is_empty()
+  pill.set_radius(1, r + 0.01)
+  expect fit(pill).crowded_edges() == [1]
 }
 
 test "an inward corner is inward whichever way the polygon runs" {
