@@ -9,11 +9,12 @@ import ./sharing { Amount, Share, share_edges }
 
 part outline_proof
 
-// Edges are shared out in millionths of a pixel.
-const units_per_pixel = 1e6
+// Edges are shared out in ten-billionths of a pixel.
+const units_per_pixel = 1e10
 
-// Without this allowance, a float's last bit could squeeze two arcs that fit exactly.
-const noise = 1e-10
+// An edge is given this much extra, so that rounding can't squeeze two arcs that fit exactly. It
+// has to cover a unit for each of the three lengths, and their floats' last bits.
+const allowance = 6e-10
 
 pub data Outline {
   corners: List<Corner>,
@@ -64,6 +65,13 @@ pub fn fit(design: Design) -> Outline {
 
   spec rooms = edges.map(room)
   proof arcs_never_overlap(corners, edges, rooms, share_edges(rooms, corners.map(want)))
+  proof squeezes_are_needed(
+    corners,
+    edges,
+    rooms,
+    corners.map(want),
+    share_edges(rooms, corners.map(want)),
+  )
   Outline { corners, edges, inward }
 }
 
@@ -94,7 +102,7 @@ fn has_sane_tangent(corner: Corner) -> Bool {
 spec fn has_share(corner: Corner, share: Share) -> Bool {
   squeeze = corner.squeeze else return share.forced_by is none
   share.forced_by == squeeze.edge
-    and identical(squeeze.radius, F64(share.length) / 1e6 / corner.reach_per_radius())
+    and identical(squeeze.radius, F64(share.length) / 1e10 / corner.reach_per_radius())
 }
 
 fn squeeze_rivals(edit corners: List<Corner>, edges: [Line]) {
@@ -116,18 +124,18 @@ fn squeeze_rivals(edit corners: List<Corner>, edges: [Line]) {
   }
 }
 
-// Edges are rounded down and wants are rounded up, so what fits in whole units fits in pixels.
+// Edges are rounded down and wants are rounded up, so arcs never take more than the allowance.
 fn room(edge: Line) -> Amount {
   claim is_rounded_down(edge, result)
 
-  amount(((edge.length + noise) * units_per_pixel).floor())
+  amount(((edge.length + allowance) * units_per_pixel).floor())
 }
 
 fn want(corner: Corner) -> Amount {
   claim is_rounded_up(corner, result)
 
   prove 0.0 <= F64(corner.asked) <= 10_001.0
-  amount(((corner.asked_reach() - noise) * units_per_pixel).ceil())
+  amount((corner.asked_reach() * units_per_pixel).ceil())
 }
 
 fn amount(units: F64) -> Amount { Amount(units.to_int() else panic("a length isn't finite")) }

@@ -1,9 +1,10 @@
-// Why shares that fit in whole units still fit once they're floats. Nothing here runs.
+// Why shares that fit in whole units still fit once they're floats, and requests that don't still
+// don't. Nothing here runs.
 part of outline
 
 // The far corners of the plane are 28,284 px apart.
 const longest_edge = 30_000.0
-const most_room = 31_000_000_000
+const most_room = 310_000_000_000_000
 
 proof fn edges_are_bounded(from: design.Spot, to: design.Spot) {
   claim 0.0 <= Line.between(from.point(), to.point()).length <= longest_edge
@@ -19,16 +20,19 @@ spec fn is_rounded_down(edge: Line, units: Amount) -> Bool {
   opaque
 
   if 0.0 <= edge.length <= longest_edge {
-    units <= most_room and F64(units) / 1e6 <= edge.length + 2e-10
+    units <= most_room and edge.length + 4.8e-10 <= F64(units) / 1e10 <= edge.length + 7e-10
   }
 }
 
 spec fn is_rounded_up(corner: Corner, units: Amount) -> Bool {
   opaque
 
-  if has_sane_tangent(corner) and units <= most_room {
-    0.0 <= corner.asked_reach() <= F64(units) / 1e6 + 2e-10
-  }
+  if has_sane_tangent(corner) { is_just_under(corner.asked_reach(), units) }
+}
+
+spec fn is_just_under(reach: F64, units: Amount) -> Bool {
+  if units > most_room { return longest_edge + 1.0 <= reach <= 2e9 }
+  reach >= 0.0 and F64(units) / 1e10 - 1.2e-10 <= reach <= F64(units) / 1e10 + 1e-10
 }
 
 spec fn is_drawn_from(corner: Corner, share: Share) -> Bool {
@@ -40,7 +44,7 @@ spec fn is_drawn_from(corner: Corner, share: Share) -> Bool {
 proof fn an_arc_keeps_to_its_share(corner: Corner, share: Share) {
   require has_sane_tangent(corner), is_drawn_from(corner, share), share.length <= most_room
 
-  claim 0.0 <= corner.reach() <= F64(share.length) / 1e6 + 2e-10
+  claim 0.0 <= corner.reach() <= F64(share.length) / 1e10 + 1e-10
 }
 
 proof fn errors_add_up(
@@ -52,8 +56,8 @@ proof fn errors_add_up(
   units: Amount,
 ) {
   require a_units + b_units <= units <= most_room
-  require 0.0 <= a <= F64(a_units) / 1e6 + 2e-10, 0.0 <= b <= F64(b_units) / 1e6 + 2e-10
-  require 0.0 <= whole <= longest_edge, F64(units) / 1e6 <= whole + 2e-10
+  require 0.0 <= a <= F64(a_units) / 1e10 + 1e-10, 0.0 <= b <= F64(b_units) / 1e10 + 1e-10
+  require 0.0 <= whole <= longest_edge, F64(units) / 1e10 <= whole + 7e-10
 
   claim a + b <= whole + 1e-9
 }
@@ -84,6 +88,58 @@ proof fn arcs_never_overlap(corners: [Corner], edges: [Line], rooms: [Amount], s
         edges[i].length,
         rooms[i],
       )
+    }
+  }
+}
+
+proof fn an_excess_survives(
+  a: F64,
+  a_units: Amount,
+  b: F64,
+  b_units: Amount,
+  whole: F64,
+  units: Amount,
+) {
+  require a_units + b_units > units, units <= most_room
+  require is_just_under(a, a_units), is_just_under(b, b_units)
+  require 0.0 <= whole <= longest_edge, whole + 4.8e-10 <= F64(units) / 1e10
+
+  claim a + b > whole + 2e-10
+}
+
+proof fn squeezes_are_needed(
+  corners: [Corner],
+  edges: [Line],
+  rooms: [Amount],
+  wants: [Amount],
+  shares: [Share],
+) {
+  spec count = edges.size
+
+  require corners.size == rooms.size == wants.size == shares.size == count
+  require every i in 0..count { 0.0 <= edges[i].length <= longest_edge }
+  require every i in 0..count { is_rounded_down(edges[i], rooms[i]) }
+  require every i in 0..count { is_rounded_up(corners[i], wants[i]) }
+  require every i in 0..count { has_share(corners[i], shares[i]) }
+  require every i in 0..count {
+    if shares[i].forced_by is some(edge) {
+      0 <= edge < count and wants[edge] + wants[after(edge, count)] > rooms[edge]
+    }
+  }
+
+  claim every i in 0..count { is_rightly_squeezed(corners[i], corners, edges) } by {
+    if shares[i].forced_by is some(edge) {
+      far = after(edge, count)
+      if has_sane_tangent(corners[edge]) and has_sane_tangent(corners[far]) {
+        an_excess_survives(
+          corners[edge].asked_reach(),
+          wants[edge],
+          corners[far].asked_reach(),
+          wants[far],
+          edges[edge].length,
+          rooms[edge],
+        )
+      }
     }
   }
 }

@@ -10,7 +10,8 @@ import ./ring { after, before }
 
 part sharing_proof
 
-pub const max_amount = 1_000_000_000_000_000
+// Two of these still add up to an Int.
+pub const max_amount = 4_000_000_000_000_000_000
 
 pub type Amount = Int where 0 <= it <= max_amount
 
