@@ -1,5 +1,5 @@
 import test_tabs { css, open_tab }
-import ../driver { enter }
+import ../driver { enter, radii }
 
 with test_tabs
 
@@ -28,4 +28,24 @@ test "the table lists every corner, and selects the right one after a sort" {
   tab.click("Asked")
   tab.click("Select corner D")
   expect tab.value("X position") == "480.00" and tab.value("Y position") == "80.00"
+}
+
+test "an edge that's short by a hair is explained with enough decimals to see it" {
+  tab = open_tab("/")
+  tab.click("Your own")
+  tab.type(css("textarea"), "100,0 0,100 0,0")
+  tab.click("Use this polygon")
+  enter(tab, "Radius", "37.28")
+
+  // A takes 37.28 * tan 67.5° = 90.0019 of the edge, and C takes 10.
+  expect tab.texts(css(".short-edge p")) == [
+    "Edge C–A is 100 px long, but its corners need 100.002.",
+    "Corner C shrinks to 9.9998, or 99.998% of 10.",
+    "Corner A shrinks to 37.279, or 99.998% of 37.28.",
+  ]
+  expect tab.texts(css(".verdict")) == ["Edge C–A only leaves room for 37.279 px."]
+  expect radii(tab) == ["37.279 of 37.28", "10", "9.9998 of 10"]
+  tab.click("All corners (3)")
+  expect tab.texts(css("tbody tr:has(button)"))
+    == ["A 37.28 37.279 C–A", "B 10 10", "C 10 9.9998 C–A"]
 }
