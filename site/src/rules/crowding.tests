@@ -1,6 +1,6 @@
-import ./design { Design }
+import ./design { Design, distance_near }
 import ./outline { fit }
-import ./samples { shape }
+import ./samples { Scribble, scribble, shape }
 
 fn told(design: Design) -> List<Text> {
   explain(fit(design)).flat_map(it => [it.summary()] + it.rivals.map(side => side.outcome))
@@ -24,4 +24,33 @@ test "a sharp angle needs more of its edge than its radius" {
     "shrinks to 150, or 75% of 200.",
     "has no arc, and takes none of it.",
   ]
+}
+
+fn numbers_in(sentence: Str) -> List<F64> {
+  words = sentence[..sentence.size - 1].replace(",", "").replace("%", "")
+  words.words().list().filter_map(word => word.to_float())
+}
+
+fn check_shortages(outline: Outline) {
+  for crowding in explain(outline) {
+    [length, needed] = numbers_in(crowding.summary()) else panic("there should be two lengths")
+    expect length < needed
+    expect length.is_near(crowding.length, 0.0051) and needed.is_near(crowding.wanted(), 0.0051)
+    for side in crowding.rivals {
+      (corner, shown) = (outline.corners[side.corner], numbers_in(side.outcome))
+      if corner.squeeze is none { continue }
+      expect shown[0] < F64(corner.asked) and shown[0].is_near(corner.radius(), 0.0051)
+      if shown is [_, percent, asked] { expect percent < 100.0 and asked == F64(corner.asked) }
+    }
+  }
+}
+
+test "each shortage shows in the numbers, even once the fitted radii have been typed in" (
+  corners: [Scribble; 5],
+) {
+  var design = scribble(corners) else return
+  outline = fit(design)
+  check_shortages(outline)
+  for index, corner in outline.corners { design.set_radius(index, distance_near(corner.radius())) }
+  check_shortages(fit(design))
 }
