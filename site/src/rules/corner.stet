@@ -3,6 +3,7 @@ import math { pi }
 import ./design { Distance }
 import ./piece { Arc, Piece }
 import ./point { Point }
+import ./words { short_beside }
 
 // No arc fits where the edges are in line, or where one folds back along the other.
 pub type Bend = outward | inward | straight | folded
@@ -35,6 +36,9 @@ pub fn Corner.radius(self) -> F64 {
   if not @can_be_rounded() { return 0.0 }
   @squeeze?.radius else F64(@asked)
 }
+
+// A radius that's been squeezed never reads the same as its request.
+pub fn Corner.radius_text(self) -> Text { short_beside(@radius(), F64(@asked)) }
 
 // How much of each edge an arc uses for every pixel of its radius.
 pub fn Corner.reach_per_radius(self) -> F64 {

@@ -1,7 +1,7 @@
 // Explains how an edge that's too short has been shared.
 import ./outline { Outline }
 import ./ring { after }
-import ./words { corner_name, edge_name, short }
+import ./words { corner_name, edge_name, short, short_beside }
 
 pub data Crowding { key edge: Int, name: Text, length: F64, rivals: [Rival; 2] }
 
@@ -21,7 +21,8 @@ pub fn explain(outline: Outline) -> List<Crowding> {
 pub fn Crowding.wanted(self) -> F64 { @rivals[0].wanted + @rivals[1].wanted }
 
 pub fn Crowding.summary(self) -> Text {
-  "Edge {@name} is {short(@length)} px long, but its corners need {short(@wanted())}."
+  (length, wanted) = (short_beside(@length, @wanted()), short_beside(@wanted(), @length))
+  "Edge {@name} is {length} px long, but its corners need {wanted}."
 }
 
 fn rival(outline: Outline, edge: Int, index: Int) -> Rival {
@@ -45,9 +46,9 @@ fn outcome(outline: Outline, edge: Int, index: Int) -> Text {
   }
 
   if squeeze.edge != edge {
-    return "is held to {short(squeeze.radius)} by edge {edge_name(squeeze.edge, outline.corners.size)}."
+    return "is held to {corner.radius_text()} by edge {edge_name(squeeze.edge, outline.corners.size)}."
   }
 
-  percent = 100.0 * squeeze.radius / F64(corner.asked)
-  "shrinks to {short(squeeze.radius)}, or {short(percent, places: 1)}% of {short(F64(corner.asked))}."
+  percent = short_beside(100.0 * squeeze.radius / F64(corner.asked), 100.0, places: 1)
+  "shrinks to {corner.radius_text()}, or {percent}% of {short(F64(corner.asked))}."
 }

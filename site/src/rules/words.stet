@@ -3,6 +3,9 @@ import ./ring { after }
 
 const letters = "ABCDEFGHIJKLMNOPQRSTUVWXYZ"
 
+// This is finer than the unit that edges are shared in.
+const most_places = 12
+
 // A to Z, and then A2 to Z2, and so on.
 pub fn corner_name(index: Int) -> Text {
   (letter, lap) = (Char(letters[index % 26]), index / 26 + 1)
@@ -21,6 +24,16 @@ pub fn short(value: F64, places: Int = 2) -> Text {
   }
 
   if text == "-0" { "0" } else { text }
+}
+
+// The same, but with more decimals if it would otherwise look just like `other`.
+pub fn short_beside(value: F64, other: F64, places: Int = 2) -> Text {
+  var enough = places
+  while enough < most_places and short(value, places: enough) == short(other, places: enough) {
+    enough += 1
+  }
+
+  short(value, places: enough)
 }
 
 expect [0, 25, 26, 99].map(corner_name) == ["A", "Z", "A2", "V4"]

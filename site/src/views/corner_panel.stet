@@ -83,7 +83,7 @@ view Position(spot: Spot) {
 
 fn verdict(corner: Corner, count: Int) -> Text {
   if corner.squeeze is some(squeeze) {
-    return "Edge {edge_name(squeeze.edge, count)} only leaves room for {short(squeeze.radius)} px."
+    return "Edge {edge_name(squeeze.edge, count)} only leaves room for {corner.radius_text()} px."
   }
 
   match corner.bend {

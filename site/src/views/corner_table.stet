@@ -5,7 +5,7 @@ import ../rules/outline { Outline }
 import ../rules/words { corner_name, edge_name }
 import ../state/editor
 
-data CornerRow { index: Int, name: Text, asked: F64, fitted: F64, edge: Text }
+data CornerRow { index: Int, name: Text, asked: F64, fitted: F64, fitted_text: Text, edge: Text }
 CornerRow is fields.Fields
 
 pub view CornerTable() {
@@ -28,6 +28,7 @@ pub view CornerTable() {
         >
           {row.name}
         </button>
+        "fitted" => "{row.fitted_text}"
         else => "{@table.cell_text(row, field)}"
       }
     }
@@ -42,7 +43,8 @@ fn rows_of(outline: Outline) -> List<CornerRow> {
       index,
       name: corner_name(index),
       asked: F64(corner.asked),
-      fitted: corner.radius().round_to(2),
+      fitted: corner.radius(),
+      fitted_text: corner.radius_text(),
       edge,
     }
   })

@@ -63,7 +63,7 @@ view RadiusMark(index: Int) {
     <circle r="6"/>
     if index == editor.selected or editor.fitted.corners.size <= most_labeled {
       <text y={if corner.bisector().y < -0.1 { -name_gap } else { name_gap }}>
-        {short(corner.radius())}
+        {corner.radius_text()}
         if is_squeezed { " of {short(F64(corner.asked))}" }
       </text>
     }
