@@ -1,6 +1,6 @@
-import test_tabs { css, open_tab }
+import test_tabs { css, open_tab, role }
 import ../driver {
-  centers, drag, first_radii, hold, on_screen, path, placement, point, radii, stage,
+  centers, drag, enter, first_radii, hold, on_screen, path, placement, point, radii, stage,
 }
 
 with test_tabs
@@ -85,6 +85,18 @@ test "a radius handle stays under the pointer, and rests within reach when it's 
   expect centers(tab, ".radius.selected circle") == [(130, 430)]
   tab.pointer_up()
   expect radii(tab)[3].ends_with(" of 350") and centers(tab, ".radius.selected circle")[0].0 > 200.0
+}
+
+test "a corner that asks for far more than fits is never made sharper by a pull outward" {
+  tab = open_tab("/")
+  enter(tab, "Radius", "500")
+  (x, y) = centers(tab, ".radius.selected circle")[0]
+  hold(tab, (x, y), (x - 10.0, y + 10.0))
+  held = centers(tab, ".radius.selected circle")[0]
+  tab.pointer_up()
+  asked = tab.value(role(:field, "Radius")).to_float() else panic("the radius isn't a number")
+  expect asked > 500.0
+  expect held.0.is_near(x - 10.0, 1.0) and held.1.is_near(y + 10.0, 1.0)
 }
 
 test "Shift snaps to tens, and Alt stops a vertex from lining up" {
