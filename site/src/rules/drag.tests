@@ -1,5 +1,5 @@
-import ./design { Refusal }
-import ./samples { card }
+import ./design { Distance, Refusal }
+import ./samples { Scribble, card, scribble }
 
 fn dragged(grip: Grip, travel: Point, snap: Snap = :to_vertices) -> Design {
   var design = card([30, 12.34, 0, 0])
@@ -18,6 +18,29 @@ test "a vertex lines up with the others, unless it's told not to" {
 test "a radius follows the pull along its bisector, down to 0" {
   expect dragged(:radius(0), Point(30, 10)) == card([50, 12.34, 0, 0])
   expect dragged(:radius(0), Point(-90, -90)) == card([0, 12.34, 0, 0])
+}
+
+test "a pull starts from the request, however little of it fits, and goes the way it's pulled" (
+  corners: [Scribble; 4],
+  asked: Distance,
+) {
+  var design = scribble(corners) else return
+  design.set_radius(0, asked)
+  (corner, scale) = (fit(design).corners[0], each(0.1, 1.5, 20.0))
+  if not corner.can_be_rounded() { return }
+  pressed = radius_handle(corner, scale)
+
+  // This would move an arc's center as far as 2 px of radius does. Radii snap to whole pixels.
+  outward = corner.bisector() * 2.0 * corner.depth_per_radius()
+  radii = [pressed, pressed + outward, pressed - outward, corner.vertex].map(pointer => {
+    var pulled = copy design
+    Drag { grip: :radius(0), pressed, scale }.apply(edit pulled, pointer, :free)
+    pulled.vertices[0].radius
+  })
+
+  expect (radii[0] - asked).abs() <= 0.5
+  expect radii[1] >= min(asked + 1.5, 10_000) and radii[2] <= max(asked - 1.5, 0)
+  expect radii[3] == 0
 }
 
 test "an edge moves squarely, with both of its ends" {
