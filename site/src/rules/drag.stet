@@ -1,6 +1,6 @@
 // What dragging a grip does to a design.
 import ./design { Design, Pixels, Spot, distance_near }
-import ./grips { Grip, radius_at, radius_handle }
+import ./grips { Grip, Pull, leverage, radius_at, radius_handle }
 import ./outline { fit }
 import ./point { Point }
 import ./ring { after }
@@ -38,6 +38,12 @@ pub fn Drag.apply(self, edit design: Design, pointer: Point, snap: Snap) {
   }
 }
 
+// It's none unless the grip is a radius handle. `design` is as it was at the press.
+pub fn Drag.pull(self, design: Design) -> Pull? {
+  :radius(corner) = @grip else return none
+  Pull { corner, leverage: leverage(fit(design).corners[corner], @scale) }
+}
+
 fn Drag.step(self, snap: Snap) -> Pixels {
   if snap == :to_tens { 10 } else if @scale < 8.0 { 1 } else { 0.1 }
 }
@@ -61,7 +67,7 @@ fn Drag.move_vertex(self, edit design: Design, index: Int, travel: Point, snap: 
 fn Drag.pull_radius(self, edit design: Design, index: Int, travel: Point, snap: Snap) {
   corner = fit(design).corners[index]
   radius = radius_at(radius_handle(corner, @scale) + travel, corner, @scale)
-  design.set_radius(index, distance_near(radius, step: @step(snap)))
+  design.set_radius(index, distance_near(radius * leverage(corner, @scale), step: @step(snap)))
 }
 
 // An edge only moves at right angles to itself.

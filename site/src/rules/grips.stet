@@ -13,9 +13,12 @@ const shortest_splittable_edge = 64.0
 pub type Grip = vertex(Int) | radius(Int) | midpoint(Int) | edge(Int)
 pub data Handle { key grip: Grip, point: Point }
 
+// A radius handle that's being held, and its `leverage` when it was pressed.
+pub data Pull { corner: Int, leverage: F64 }
+
 // A radius handle is at the center of the arc that was asked for. If that's far beyond what fits,
 // the handle rests nearer in, so that it can still be reached.
-pub fn handles(outline: Outline, scale: F64, held: Grip? = none) -> List<Handle> {
+pub fn handles(outline: Outline, scale: F64, pull: Pull? = none) -> List<Handle> {
   var found = List<Handle>()
   for index, edge in outline.edges {
     if edge.length * scale < shortest_splittable_edge { continue }
@@ -25,24 +28,37 @@ pub fn handles(outline: Outline, scale: F64, held: Grip? = none) -> List<Handle>
   for index, corner in outline.corners {
     found.push(Handle { grip: :vertex(index), point: corner.vertex })
     if not corner.can_be_rounded() { continue }
-    grip = Grip.radius(index)
-    found.push(Handle { grip, point: radius_handle(corner, scale, is_held: held == grip) })
+    point = match pull {
+      some(held) if held.corner == index =>
+        place_for(F64(corner.asked) / held.leverage, corner, scale)
+      else => radius_handle(corner, scale)
+    }
+
+    found.push(Handle { grip: :radius(index), point })
   }
 
   found
 }
 
-pub fn radius_handle(corner: Corner, scale: F64, is_held: Bool = false) -> Point {
-  var depth = F64(corner.asked) * corner.depth_per_radius()
-  if not is_held {
-    depth = min(depth, corner.radius() * corner.depth_per_radius() + longest_overshoot / scale)
-  }
+pub fn radius_handle(corner: Corner, scale: F64) -> Point {
+  place_for(F64(corner.asked) / leverage(corner, scale), corner, scale)
+}
+
+// How many times nearer in a handle rests than its request. A pull is multiplied by the same, so
+// that it starts from the request and can still reach 0.
+pub fn leverage(corner: Corner, scale: F64) -> F64 {
+  furthest = corner.radius() + longest_overshoot / scale / corner.depth_per_radius()
+  max(F64(corner.asked) / furthest, 1.0)
+}
+
+fn place_for(radius: F64, corner: Corner, scale: F64) -> Point {
+  depth = radius * corner.depth_per_radius()
 
   // Near the vertex it moves at half speed, so the two stay apart even when the radius is 0.
   corner.vertex + corner.bisector() * max(depth, handle_gap / scale + depth / 2.0)
 }
 
-// The radius whose handle, while it's held, is nearest to a point. It may be negative.
+// The radius whose place is nearest to a point. It may be negative.
 pub fn radius_at(point: Point, corner: Corner, scale: F64) -> F64 {
   depth = (point - corner.vertex).dot(corner.bisector())
   min(depth, 2.0 * (depth - handle_gap / scale)) / corner.depth_per_radius()

@@ -20,8 +20,7 @@ test "of two handles on one spot, the selected corner's is grabbed" {
 
 test "a handle's place stands for its radius" (radius: u8) {
   corner = fit(card([Pixels(radius), 0, 0, 0])).corners[0]
-  expect radius_at(radius_handle(corner, 1.5, is_held: true), corner, 1.5)
-    .is_near(F64(radius), 1e-9)
+  expect radius_at(place_for(F64(radius), corner, 1.5), corner, 1.5).is_near(F64(radius), 1e-9)
 }
 
 test "the handle of a huge request stays within reach" {

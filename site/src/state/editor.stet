@@ -27,6 +27,7 @@ pub live border = inset_of(@fitted, @current.border)
 pub live finished = Drawing(@fitted, @border)
 pub live tangles = @fitted.tangles()
 pub live trouble_spots = if @border is :flagged(flaw) { @tangles + flaw.marks } else { @tangles }
+pub live pull = @held?.pull(@kept)
 pub live can_undo = @history.can_undo()
 pub live can_redo = @history.can_redo()
 pub live selected = min(@chosen, @current.vertices.size - 1)

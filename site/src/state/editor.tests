@@ -47,7 +47,7 @@ test "what's saved is the request, and not the radius that fitted" {
 test "a change in another tab ends a drag here, and can't be undone from here" {
   (tab, other) = (open_tab("/"), open_tab("/"))
   enter(tab, "Width", "5")
-  hold(tab, (0, 340), (30, 300))
+  hold(tab, each((0.0, 340.0), (64.0, 276.0)), (30, 300))
   other.click("Remove this corner")
   point(tab, 50, 280)
   tab.pointer_up()

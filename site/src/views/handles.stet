@@ -13,7 +13,7 @@ const name_gap = 19.0
 const most_labeled = 16
 
 pub view Handles() {
-  for handle in handles(editor.fitted, camera.placement.scale, held: editor.held?.grip) {
+  for handle in handles(editor.fitted, camera.placement.scale, pull: editor.pull) {
     <HandleMark handle={handle}/>
   }
   for index, point in editor.trouble_spots key index {
