@@ -31,6 +31,14 @@ pub fn drag(tab: BrowserTab, from: (F64, F64), to: (F64, F64)) {
   tab.pointer_up()
 }
 
+// The same with a finger. It's a tap if the two places are the same.
+pub fn swipe(tab: BrowserTab, from: (F64, F64), to: (F64, F64)) {
+  (start, end) = (on_screen(tab, from.0, from.1), on_screen(tab, to.0, to.1))
+  tab.finger_down(stage, start.0, start.1)
+  if from != to { tab.finger_move(stage, end.0, end.1) }
+  tab.finger_up()
+}
+
 pub fn path(tab: BrowserTab, class: Str) -> Text {
   tab.attribute(css("#stage .{class}"), "d") else panic("there's no path")
 }

@@ -1,5 +1,5 @@
-import test_tabs { css, open_tab, role }
-import ../driver { drag, enter, first_radii, radii }
+import test_tabs { css, open_blank_tab, open_tab, role }
+import ../driver { drag, enter, first_radii, radii, swipe }
 
 with test_tabs
 
@@ -31,6 +31,16 @@ test "a number that's still being typed goes to its own corner" {
   tab = open_tab("/")
   tab.type(role(:field, "Radius"), "20")
   drag(tab, (0, 0), (0, 0))
+  expect radii(tab)[..3] == ["40", "20", "48"]
+  expect tab.value(role(:field, "Radius")) == "40.00"
+}
+
+test "and so it does when a finger taps another corner" {
+  tab = open_blank_tab()
+  tab.add_touch_screen()
+  tab.visit("/")
+  tab.type(role(:field, "Radius"), "20")
+  swipe(tab, (0, 0), (0, 0))
   expect radii(tab)[..3] == ["40", "20", "48"]
   expect tab.value(role(:field, "Radius")) == "40.00"
 }
