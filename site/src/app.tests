@@ -1,6 +1,6 @@
 import math { tau }
 import test_tabs { BrowserTab, css, open_blank_tab, open_tab, role }
-import ./driver { enter, radii, stage }
+import ./driver { drag, enter, radii, stage, swipe }
 import ./rules/point { Point }
 
 with test_tabs
@@ -74,6 +74,34 @@ test "so does one that's typed in with a decimal comma" {
   expect radii(tab)[1] == "1.25"
   enter(tab, "Radius", "1,234")
   expect tab.screen().contains(explanation("Radius", 0)) and radii(tab)[1] == "1.25"
+}
+
+// Returns what's saved after a grip is dragged, and then goes back to the first screen.
+fn saved_after_drag(tab: BrowserTab, from: (F64, F64), is_finger: Bool) -> Text? {
+  to = (from.0 + 20.0, from.1 - 20.0)
+  if is_finger { swipe(tab, from, to) } else { drag(tab, from, to) }
+  saved = tab.stored(:local, "design")
+  while not tab.is_disabled("Undo") { tab.click("Undo") }
+  tab.click("Corner B")
+  saved
+}
+
+test "a drag of any grip enters what's been typed in any field, just as Enter would" {
+  set_time_limit(120s)
+  (label, _) = number_fields[each(0..number_fields.size)]
+  tab = open_blank_tab()
+  tab.add_touch_screen()
+  tab.visit("/")
+
+  // These are a vertex, a radius handle, a midpoint and an edge.
+  for grip in [(480.0, 340.0), (64.0, 276.0), (240.0, 340.0), (150.0, 340.0)] {
+    enter(tab, label, "20")
+    entered = saved_after_drag(tab, grip, false)
+    for is_finger in [false, true] {
+      tab.type(role(:field, label), "20")
+      expect saved_after_drag(tab, grip, is_finger) == entered
+    }
+  }
 }
 
 test "the page and its export fit a phone" {
