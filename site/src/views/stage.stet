@@ -1,4 +1,5 @@
 // The surface where the shape is drawn and dragged.
+import browser
 import extra/gestures
 import ../state/camera
 import ../state/editor
@@ -22,6 +23,7 @@ pub view Stage() {
       tabindex="0"
       class.on-grip={pointer.hovered is not none}
       class.dragging={editor.held is not none}
+      on.mount={element.on_pointerdown(_ => leave_field(), capture: true)}
       on.pointerdown={pointer.press(event)}
       on.pointermove={pointer.move(event)}
       on.pointerup={pointer.lift(event)}
@@ -42,6 +44,12 @@ pub view Stage() {
     <Warning/>
     <StageBar/>
   </section>
+}
+
+// Unlike a mouse, a finger leaves the focus in a field. A number that's being typed there has to be
+// entered before the press is handled, since that may select another corner.
+fn leave_field() {
+  if document.active_element?.as<HTMLInputElement>() is some(field) { field.blur() }
 }
 
 // The dots are 10 pixels apart, or a power of two times that if they'd be too dense or too sparse.
