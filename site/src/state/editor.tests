@@ -83,3 +83,11 @@ test "a slider's keys change the design for good" {
   tab.reload()
   expect tab.value(role(:field, "Width")) == "13.00"
 }
+
+test "Remove takes the corner that's selected, even while that's being pulled out of an edge" {
+  tab = open_tab("/")
+  hold(tab, (240, 340), (240, 280))
+  tab.press_in("Remove this corner", "enter")
+  tab.pointer_up()
+  expect radii(tab) == first_radii
+}
