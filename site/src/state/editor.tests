@@ -91,3 +91,27 @@ test "Remove takes the corner that's selected, even while that's being pulled ou
   tab.pointer_up()
   expect radii(tab) == first_radii
 }
+
+test "each control does the same in the middle of a drag as it does just after it" {
+  set_time_limit(120s)
+  grip = each((0.0, 170.0), (480.0, 340.0), (64.0, 276.0), (150.0, 340.0))
+  controls = [
+    ("Remove this corner", "enter"), ("Add a corner", "enter"), ("Same radius for all", "enter"),
+    ("Radius slider", "right"), ("Width slider", "right"),
+  ]
+  tab = open_tab("/")
+  for (control, key) in controls {
+    outcomes = [false, true].map(is_held => {
+      hold(tab, grip, (grip.0 + 30.0, grip.1 - 30.0))
+      if not is_held { tab.pointer_up() }
+      tab.press_in(control, key)
+      if is_held { tab.pointer_up() }
+      stored = tab.stored(:local, "design")
+      while not tab.is_disabled("Undo") { tab.click("Undo") }
+      tab.click("Corner B")
+      stored
+    })
+
+    expect outcomes[0] == outcomes[1]
+  }
+}
