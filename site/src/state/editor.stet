@@ -109,9 +109,9 @@ fn forget_history() {
   @history.clear()
 }
 
-// Returns the design with a change made to it, or else says why it can't be.
+// Returns the design that's showing with a change made to it, or else says why it can't be.
 fn changed(make_change: fn(edit Design) fails Refusal) -> Design? {
-  var next = @kept
+  var next = @current
   make_change(edit next) catch refusal {
     toasts.show(refusal.message, kind: :warning)
     return none
