@@ -74,3 +74,16 @@ test "a squeezed radius is stepped from its request, and not from what fitted" {
   tab.press_in(stage, "[")
   expect radii(tab) == first_radii
 }
+
+test "the view can be panned with the keys" {
+  tab = open_tab("/")
+  before = placement(tab)
+  tab.press_in(stage, "ctrl+right")
+  expect placement(tab)[0] < before[0]
+}
+
+test "the length of an edge that has room can be read without a mouse" {
+  tab = open_tab("/")
+  tab.press_in(stage, "n")
+  expect tab.texts(css(".lengths dd")) == ["B–C 80 px", "C–D 260 px"]
+}
