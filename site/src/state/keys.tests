@@ -1,5 +1,5 @@
 import test_tabs { css, open_tab, role }
-import ../driver { drag, enter, first_radii, hold, placement, point, radii, stage }
+import ../driver { drag, enter, first_radii, hold, on_screen, placement, point, radii, stage }
 
 with test_tabs
 
@@ -86,4 +86,39 @@ test "the length of an edge that has room can be read without a mouse" {
   tab = open_tab("/")
   tab.press_in(stage, "n")
   expect tab.texts(css(".lengths dd")) == ["B–C 80 px", "C–D 260 px"]
+}
+
+test "the keys alone bring any corner to the middle of a close view, and change nothing" {
+  (x, y, held) =
+    each((0.0, 0.0, "ctrl"), (480.0, 80.0, "meta"), (480.0, 340.0, "ctrl"), (0.0, 340.0, "meta"))
+  tab = open_tab("/")
+  for _ in 0..2 { tab.press_in("Zoom in", "enter") }
+  frame = tab.bounding_box(stage)
+  var miss = Point(0, 0)
+  for _ in 0..15 {
+    at = on_screen(tab, x, y)
+    miss = Point(at.0 - frame.width / 2.0, at.1 - frame.height / 2.0)
+    if miss.x.abs() > 50.0 {
+      tab.press_in(stage, "{held}+{if miss.x > 0.0 { "right" } else { "left" }}")
+    }
+
+    if miss.y.abs() > 50.0 {
+      tab.press_in(stage, "{held}+{if miss.y > 0.0 { "down" } else { "up" }}")
+    }
+  }
+
+  expect max(miss.x.abs(), miss.y.abs()) <= 50.0 and tab.is_disabled("Undo")
+}
+
+test "each length that shows under the pointer is in the panel, for both ends of its edge" {
+  tab = open_tab("/")
+  tab.press_in(stage, "p")
+  for (x, y) in [(60, 0), (220, 22), (300, 80), (480, 150), (150, 340), (0, 100)] {
+    point(tab, F64(x), F64(y))
+    hint = tab.texts(css(".hint"))[0]
+    length = hint.replace("Drag to move edge ", "").replace(", which is", "").replace(" long.", "")
+    expect tab.texts(css(".lengths dd")).last() == length
+    tab.press("n")
+    expect tab.texts(css(".lengths dd")).first() == length
+  }
 }
