@@ -132,7 +132,7 @@ test "a seal with the most corners allowed can be edited and exported" {
   for key in ["left", "up", "right", "down"] { tab.press_in(stage, key) }
   expect tab.count(css(".radius")) == 100 and radii(tab).size == 1
   tab.click("Export")
-  expect tab.texts(css("dd"))[1..].all(text => text.ends_with(" 100 arcs"))
+  expect tab.texts(css("dialog dd"))[1..].all(text => text.ends_with(" 100 arcs"))
 }
 
 test "random use doesn't break it" {

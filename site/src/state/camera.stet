@@ -10,6 +10,9 @@ const max_scale = 200.0
 // A framed shape stays clear of the warning above it and the buttons below.
 const bar_height = 64.0
 
+// How many of the screen's pixels a key pans by.
+const pan_step = 80.0
+
 pub var placement = Placement {}
 
 // Once someone has chosen their own view, a resized window leaves it alone.
@@ -32,6 +35,10 @@ pub fn follow(motion: Motion) {
 pub fn zoom(factor: F64) {
   size = stage_size() else return
   follow(Motion { x: size.x / 2.0, y: size.y / 2.0, scale: factor })
+}
+
+pub fn pan(toward: Point) {
+  follow(Motion { x: 0, y: 0, dx: -toward.x * pan_step, dy: -toward.y * pan_step })
 }
 
 fn stage_size() -> Point? {

@@ -64,8 +64,8 @@ fn step_radius(step: F64) {
 }
 
 // Only the stage listens for the arrows, since sliders and tabs need them too.
-pub fn nudge(event: KeyEvent) {
-  if event.ctrl or event.meta or event.alt or editor.held is not none { return }
+pub fn press_arrow(event: KeyEvent) {
+  if event.alt or editor.held is not none { return }
   direction = match event.key {
     "ArrowLeft" => Point(-1, 0)
     "ArrowRight" => Point(1, 0)
@@ -75,6 +75,7 @@ pub fn nudge(event: KeyEvent) {
   }
 
   event.prevent_default()
+  if event.ctrl or event.meta { return camera.pan(direction) }
   from = editor.current.vertices[editor.selected].spot.point()
   editor.move_selected(Spot.near(from + direction * if event.shift { 10.0 } else { 1.0 }))
 }

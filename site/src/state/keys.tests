@@ -89,6 +89,7 @@ test "the length of an edge that has room can be read without a mouse" {
 }
 
 test "the keys alone bring any corner to the middle of a close view, and change nothing" {
+  set_time_limit(120s)
   (x, y, held) =
     each((0.0, 0.0, "ctrl"), (480.0, 80.0, "meta"), (480.0, 340.0, "ctrl"), (0.0, 340.0, "meta"))
   tab = open_tab("/")

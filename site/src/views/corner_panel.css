@@ -1,9 +1,11 @@
-.position {
+.position, .lengths {
   display: grid;
   grid-template-columns: 3.5rem minmax(0, 1fr) minmax(0, 1fr);
   gap: 0.625rem;
   align-items: center;
 }
+
+.lengths dt, .lengths dd { margin: 0; color: inherit; font: inherit }
 
 .verdict {
   padding: 0.4rem 0.7rem;

@@ -2,6 +2,7 @@
 import icons { Icon }
 import ../rules/corner { Corner }
 import ../rules/design { Spot }
+import ../rules/ring { before }
 import ../rules/words { corner_name, edge_name, short }
 import ../state/editor
 import ./distance_field { DistanceField }
@@ -37,6 +38,7 @@ pub view CornerPanel() {
       on.preview={editor.preview(it => it.set_radius(editor.selected, value))}
     />
     <Position key={editor.selected} spot={editor.current.vertices[editor.selected].spot}/>
+    <EdgeLengths/>
     <p class="verdict" class.squeezed={@chosen.squeeze is not none}>
       {verdict(@chosen, editor.fitted.corners.size)}
     </p>
@@ -79,6 +81,19 @@ view Position(spot: Spot) {
       />
     </div>
   </div>
+}
+
+view EdgeLengths() {
+  edges = editor.fitted.edges
+
+  <dl class="lengths">
+    <dt>"Edges"</dt>
+    for edge in [before(editor.selected, edges.size), editor.selected] {
+      <dd>
+        <span class="muted">{edge_name(edge, edges.size)}</span>" {short(edges[edge].length)} px"
+      </dd>
+    }
+  </dl>
 }
 
 fn verdict(corner: Corner, count: Int) -> Text {

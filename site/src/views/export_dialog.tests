@@ -7,7 +7,7 @@ test "the download has the two outlines that are on the stage" {
   tab = open_tab("/")
   (outer, inner) = (path(tab, "outer"), path(tab, "inner"))
   tab.click("Export")
-  expect tab.texts(css("dd")) == ["480 × 340 px", "5 lines and 6 arcs", "5 lines and 6 arcs"]
+  expect tab.texts(css("dialog dd")) == ["480 × 340 px", "5 lines and 6 arcs", "5 lines and 6 arcs"]
   tab.click("Download SVG")
   [file] = tab.downloads() else panic("there should be one download")
   expect file.name == "shape.svg" and file.text().contains(outer) and file.text().contains(inner)
@@ -20,7 +20,7 @@ test "a flagged inset is in no download, and the dialog says why" {
   tab.click("Hourglass")
   enter(tab, "Width", "30")
   tab.click("Export")
-  expect tab.texts(css("dd"))[2] == "Left out. The border would cross itself."
+  expect tab.texts(css("dialog dd"))[2] == "Left out. The border would cross itself."
   for label in ["SVG", "CSS", "DXF"] {
     tab.click(label)
     tab.click("Download {label}")
@@ -40,5 +40,5 @@ test "an inset whose tight corners have become points counts fewer arcs" {
   tab = open_tab("/")
   enter(tab, "Width", "45")
   tab.press_in(stage, "e")
-  expect tab.texts(css("dd"))[1..] == ["5 lines and 6 arcs", "5 lines and 4 arcs"]
+  expect tab.texts(css("dialog dd"))[1..] == ["5 lines and 6 arcs", "5 lines and 4 arcs"]
 }

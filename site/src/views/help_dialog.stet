@@ -18,7 +18,8 @@ pub view HelpDialog(on.close) {
         </p>
         <p>
           "Drag the background or scroll to pan. Pinch, or scroll with Ctrl held, to zoom. On the "
-          "drawing, the arrow keys move the selected corner by 1, or by 10 with Shift."
+          "drawing, the arrow keys move the selected corner by 1, or by 10 with Shift. With "
+          "Ctrl or ⌘, they pan."
         </p>
       </div>
       <div>

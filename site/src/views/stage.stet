@@ -31,7 +31,7 @@ pub view Stage() {
       on.pointerleave={pointer.leave()}
       // On a Mac, a Ctrl-click would open a menu and never say that the button came up.
       on.contextmenu.prevent={}
-      on.keydown={keys.nudge(event)}
+      on.keydown={keys.press_arrow(event)}
       on.wheel.prevent={camera.follow(gestures.wheel(event))}
     >
       <Grid/>
