@@ -74,9 +74,13 @@ pub fn inset_of(outline: Outline, width: Distance) -> Inset {
 pub fn narrow_to_fit(outline: Outline, flagged_width: Distance) -> Distance {
   claim result < flagged_width or flagged_width == 0
   claim result == 0 or inset_of(outline, result) is :sound(_)
+  claim result + 0.01 >= flagged_width or inset_of(outline, result + 0.01) is :flagged(_)
 
   var fitting = 0, too_wide = flagged_width.units
   while too_wide - fitting > 1 {
+    invariant too_wide == flagged_width.units
+      or inset_of(outline, Pixels.units(too_wide)) is :flagged(_)
+
     middle = (fitting + too_wide) / 2
     if inset_of(outline, Pixels.units(middle)) is :flagged(_) {
       too_wide = middle
