@@ -53,6 +53,13 @@ pub fn enter(tab: BrowserTab, field: Str, text: Str) {
   tab.press("enter")
 }
 
+pub fn use_polygon(tab: BrowserTab, points: Str) {
+  tab.click("Your own")
+  tab.type(css("textarea"), "")
+  tab.paste(css("textarea"), points)
+  tab.click("Use this polygon")
+}
+
 // Where the middle of each match is drawn, to the nearest pixel of the design.
 pub fn centers(tab: BrowserTab, selector: Str) -> List<(F64, F64)> {
   [left, top, scale] = placement(tab) else panic("the transform can't be read")
