@@ -4,7 +4,7 @@ import ./camera
 import ./editor
 
 pub fn start_from(take design: Design) {
-  editor.keep(design)
+  editor.replace_with(design)
   editor.select(editor.fitted.corners.find_where(corner => corner.squeeze is not none) else 0)
   camera.frame_shape()
 }

@@ -5,6 +5,7 @@ import widgets/toasts
 import ../rules/design { Design, Refusal, Spot }
 import ../rules/drag { Drag, Snap }
 import ../rules/drawing { Drawing }
+import ../rules/earlier { Earlier }
 import ../rules/inset { inset_of }
 import ../rules/outline { fit }
 import ../rules/point { Point }
@@ -13,6 +14,9 @@ import ../rules/presets
 live saved = storage.slot("design", presets.all[0].design, on.outside_change: forget_history())
 live kept = @saved.value
 var history = History<Design>()
+
+live saved_earlier = storage.slot("earlier", Earlier())
+pub live earlier_shapes = @saved_earlier.value.shapes
 
 // A gesture works on a draft, so one that's interrupted leaves nothing behind.
 var draft: Design? = none
@@ -84,7 +88,16 @@ pub fn abandon() {
   @held = none
 }
 
-pub fn keep(take next: Design) {
+// Puts another shape in place of the one that's showing, which is saved under Earlier first.
+pub fn replace_with(take incoming: Design) {
+  // A tab that's been asleep may not have heard of the shape that it's about to overwrite.
+  @saved.read_again()
+  outgoing = @current
+  @saved_earlier.change(it => it.note_replacement(outgoing, incoming))
+  keep(incoming)
+}
+
+fn keep(take next: Design) {
   abandon()
   if next == @kept { return }
   @history.record(@kept)
