@@ -38,7 +38,8 @@
 
 @media (max-width: 56rem) {
   .studio {
-    grid-template: "top" auto "shapes" auto "stage" max(20rem, 54svh) "panel" auto / minmax(0, 1fr);
+    --stage-height: max(20rem, 54svh);
+    grid-template: "top" auto "shapes" auto "stage" var(--stage-height) "panel" auto / minmax(0, 1fr);
     height: auto;
   }
 

@@ -6,7 +6,6 @@ import ./views/border_panel { BorderPanel }
 import ./views/corner_panel { CornerPanel }
 import ./views/export_dialog { ExportDialog }
 import ./views/help_dialog { HelpDialog }
-import ./views/number_field { RefusedNumbers }
 import ./views/points_dialog { PointsDialog }
 import ./views/report { Report }
 import ./views/stage { Stage }
@@ -29,7 +28,6 @@ view Page() {
       some(:help) => <HelpDialog on.close={screen.close()}/>
       none => {}
     }
-    <RefusedNumbers/>
     <toasts.ToastList/>
     <tooltips.Tooltips/>
   </main>

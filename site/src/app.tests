@@ -22,6 +22,10 @@ fn explanation(label: Str, least: Int) -> Text {
   "{label}: Enter a number from {least} to 10000, with at most two decimals."
 }
 
+fn dismiss(tab: BrowserTab) {
+  for button in ["Next corner", "Previous corner"] { tab.click(button) }
+}
+
 fn check_unchanged(tab: BrowserTab) {
   shown = number_fields.map(((label, _)) => tab.value(role(:field, label)))
   expect shown == ["72.00", "220.00", "0.00", "12.00"] and tab.is_disabled("Undo")
@@ -32,8 +36,8 @@ test "a refused number is explained, and changes nothing" {
   for text in ["1.234", "-3", "abc"] {
     for label in ["Radius", "Width"] {
       enter(tab, label, text)
-      expect tab.screen().contains(explanation(label, 0))
-      tab.click("Dismiss")
+      expect tab.texts(role(:alert)) == [explanation(label, 0)]
+      dismiss(tab)
     }
   }
 
@@ -52,9 +56,9 @@ test "every field says what it takes, whatever is wrong, and takes what it says"
     for key in ["enter", "tab"] {
       tab.type(role(:field, label), text)
       tab.press(key)
-      expect tab.screen().contains(explanation(label, least))
+      expect tab.texts(role(:alert)) == [explanation(label, least)]
       expect not tab.screen().contains("isn't valid")
-      tab.click("Dismiss")
+      dismiss(tab)
     }
   }
 
@@ -62,7 +66,8 @@ test "every field says what it takes, whatever is wrong, and takes what it says"
   enter(tab, label, "wrong")
   for text in ["10000", "{least}", "9999.99"] {
     enter(tab, label, text)
-    expect not tab.is_visible("Dismiss") and not tab.is_disabled("Undo")
+    expect tab.count(css("[role=alert]", showing: "Enter a number")) == 0
+      and not tab.is_disabled("Undo")
   }
 }
 

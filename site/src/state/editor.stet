@@ -25,6 +25,9 @@ pub var held: Drag? = none
 // The first screen opens on a corner that has a rival.
 var chosen = 1
 
+// How many times another shape, or another corner, may have taken the selected one's place.
+var swaps = 0
+
 pub live current = @draft else @kept
 pub live fitted = fit(@current)
 pub live border = inset_of(@fitted, @current.border)
@@ -35,6 +38,9 @@ pub live pull = @held?.pull(@kept)
 pub live can_undo = @history.can_undo()
 pub live can_redo = @history.can_redo()
 pub live selected = min(@chosen, @current.vertices.size - 1)
+
+// This changes whenever the panel turns to another corner or shape.
+pub live subject = (@selected, @swaps)
 
 pub fn select(index: Int) { @chosen = index }
 
@@ -73,9 +79,17 @@ pub fn let_go() { keep(@current) }
 
 pub fn change(make_change: fn(edit Design) fails Refusal) { keep(changed(make_change) else return) }
 
-pub fn move_selected(spot: Spot) { change(it => it.move(@selected, spot)) }
+// A refusal is left to the caller, since a field shows it in its own place.
+pub fn move_selected(spot: Spot) {
+  var next = @current
+  next.move(@selected, spot)
+  keep(next)
+}
 
-pub fn remove_selected() { change(it => it.remove(@selected)) }
+pub fn remove_selected() {
+  keep(changed(it => it.remove(@selected)) else return)
+  @swaps += 1
+}
 
 pub fn add_after_selected() {
   edge = @selected
@@ -95,6 +109,7 @@ pub fn replace_with(take incoming: Design) {
   outgoing = @current
   @saved_earlier.change(it => it.note_replacement(outgoing, incoming))
   keep(incoming)
+  @swaps += 1
 }
 
 fn keep(take next: Design) {
@@ -108,18 +123,21 @@ pub fn go_back() {
   abandon()
   var earlier = copy @kept
   if @history.undo(edit earlier) { @saved.set(earlier) }
+  @swaps += 1
 }
 
 pub fn go_forward() {
   abandon()
   var later = copy @kept
   if @history.redo(edit later) { @saved.set(later) }
+  @swaps += 1
 }
 
 // Once another tab has changed the design, an undo here would erase its work.
 fn forget_history() {
   abandon()
   @history.clear()
+  @swaps += 1
 }
 
 // Returns the design that's showing with a change made to it, or else says why it can't be.

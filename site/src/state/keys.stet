@@ -77,5 +77,6 @@ pub fn press_arrow(event: KeyEvent) {
   event.prevent_default()
   if event.ctrl or event.meta { return camera.pan(direction) }
   from = editor.current.vertices[editor.selected].spot.point()
-  editor.move_selected(Spot.near(from + direction * if event.shift { 10.0 } else { 1.0 }))
+  spot = Spot.near(from + direction * if event.shift { 10.0 } else { 1.0 })
+  editor.change(it => it.move(editor.selected, spot))
 }

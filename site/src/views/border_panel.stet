@@ -2,6 +2,7 @@
 import ../rules/inset { narrow_to_fit }
 import ../state/editor
 import ./distance_field { DistanceField }
+import ./number_field { RefusedNumber }
 
 pub view BorderPanel() {
   <section class="stack" aria-label="Inner border">
@@ -12,6 +13,7 @@ pub view BorderPanel() {
       range={0.25}
       on.preview={editor.preview(it => it.set_border(value))}
     />
+    <RefusedNumber field={:width}/>
   </section>
 }
 

@@ -1,13 +1,13 @@
 // The selected corner's numbers, and what became of its radius.
 import icons { Icon }
 import ../rules/corner { Corner }
-import ../rules/design { Spot }
+import ../rules/design { Refusal, Spot }
 import ../rules/ring { before }
 import ../rules/words { corner_name, edge_name, short }
 import ../state/editor
 import ./distance_field { DistanceField }
 import ./icon_button { IconButton }
-import ./number_field { NumberField }
+import ./number_field { Explanation, NumberField, RefusedNumber }
 
 pub view CornerPanel() {
   live chosen = editor.fitted.corners[editor.selected]
@@ -37,7 +37,10 @@ pub view CornerPanel() {
       range={0.5}
       on.preview={editor.preview(it => it.set_radius(editor.selected, value))}
     />
+    <RefusedNumber field={:radius}/>
     <Position key={editor.selected} spot={editor.current.vertices[editor.selected].spot}/>
+    <RefusedNumber field={:x}/>
+    <RefusedNumber field={:y}/>
     <EdgeLengths/>
     <p class="verdict" class.squeezed={@chosen.squeeze is not none}>
       {verdict(@chosen, editor.fitted.corners.size)}
@@ -62,14 +65,26 @@ pub view CornerPanel() {
 }
 
 view Position(spot: Spot) {
-  <div class="position">
+  var refused: (NumberField, Refusal)? = none
+
+  task forget_refusal {
+    restart on editor.subject, spot
+
+    @refused = none
+  }
+
+  fn move_to(field: NumberField, typed: Spot) {
+    editor.move_selected(typed) catch refusal { @refused = (field, refusal) }
+  }
+
+  <div class="position" on.input={@refused = none}>
     <span>"Position"</span>
     <div class="input">
       <span>"X"</span>
       <input
         aria-label={NumberField.x.label}
         value={spot.x}
-        on.change={editor.move_selected(Spot { ..spot, x: value })}
+        on.change={move_to(:x, Spot { ..spot, x: value })}
       />
     </div>
     <div class="input">
@@ -77,10 +92,13 @@ view Position(spot: Spot) {
       <input
         aria-label={NumberField.y.label}
         value={spot.y}
-        on.change={editor.move_selected(Spot { ..spot, y: value })}
+        on.change={move_to(:y, Spot { ..spot, y: value })}
       />
     </div>
   </div>
+  if @refused is some((field, refusal)) {
+    <div role="alert"><Explanation field={field} text={refusal.message}/></div>
+  }
 }
 
 view EdgeLengths() {

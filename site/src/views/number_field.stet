@@ -2,36 +2,46 @@
 import notices { Notice, Notices }
 import ../rules/design { Pixels, max_pixels }
 import ../rules/words { short }
+import ../state/editor
 
-pub table NumberField | label: Str   | least: Pixels {
-  radius              | "Radius"     | 0
-  width               | "Width"      | 0
-  x                   | "X position" | -max_pixels
-  y                   | "Y position" | -max_pixels
+pub table NumberField | label: Str   | least: Pixels | shares_row: Bool {
+  radius              | "Radius"     | 0             | false
+  width               | "Width"      | 0             | false
+  x                   | "X position" | -max_pixels   | true
+  y                   | "Y position" | -max_pixels   | true
 }
 
 // Stet reads what's typed, in the reader's own way of writing numbers, but its notice doesn't say
-// what a field takes. So this rewords those notices, and Stet still shows any other.
-pub view RefusedNumbers() {
-  <Notices class="refused-numbers">
+// what a field takes. So this rewords that notice, and Stet still shows any other.
+pub view RefusedNumber(field: NumberField) {
+  task dismiss_old {
+    restart on editor.subject
+
+    for notice in notices.all {
+      if field.is_refused_by(notice) { notice.choose(:dismiss) }
+    }
+  }
+
+  <Notices>
     view show(notice) {
-      if field_of(notice) is some(field) {
-        <p>
-          <span>{field.explanation()}</span>
-          <button class="link" on.click={notice.choose(:dismiss)}>"Dismiss"</button>
-        </p>
+      if field.is_refused_by(notice) {
+        <Explanation field={field} text={field.what_it_takes()}/>
       }
     }
   </Notices>
 }
 
-// Outside a form, a notice only names its field at the start of its text.
-fn field_of(notice: Notice) -> NumberField? {
-  if notice.kind != :invalid { return none }
-  NumberField.all.first_where(field => notice.text.starts_with("{field.label}:"))
+// A screen reader always hears which field it's about.
+pub view Explanation(field: NumberField, text: Str) {
+  <p><span class.sr-only={not field.shares_row}>"{field.label}: "</span><span>{text}</span></p>
 }
 
-fn NumberField.explanation(self) -> Text {
+// Outside a form, a notice only names its field at the start of its text.
+fn NumberField.is_refused_by(self, notice: Notice) -> Bool {
+  notice.kind == :invalid and notice.text.starts_with("{@label}:")
+}
+
+fn NumberField.what_it_takes(self) -> Text {
   range = "{short(F64(@least))} to {short(F64(max_pixels))}"
-  "{@label}: Enter a number from {range}, with at most two decimals."
+  "Enter a number from {range}, with at most two decimals."
 }

@@ -9,7 +9,7 @@ fn check_placed(tab: BrowserTab, label: Str, text: Str) {
   (box, field) = (tab.bounding_box(alert), tab.bounding_box(role(:field, label)))
   expect 0.0 <= box.y - (field.y + field.height) <= 16.0
   expect box.x <= field.x and field.x + field.width <= box.x + box.width
-  for other in tab.bounding_boxes(css("input, #stage, button:not([role=alert] *), dl, .verdict")) {
+  for other in tab.bounding_boxes(css("input, #stage, button, dl, .verdict")) {
     expect not box.overlaps(other)
   }
 }
@@ -36,13 +36,15 @@ fn explained(tab: BrowserTab) -> List<Text> {
 
 test "each field's refusal is under its row at any size, and goes when that field takes a number" {
   set_time_limit(120s)
-  (width, height, key) = each((1280, 800, "enter"), (900, 500, "tab"), (360, 740, "tab"))
+  (width, height, key) = each((1280, 800, "enter"), (900, 380, "enter"), (360, 740, "tab"))
   tab = open_tab("/")
   tab.resize(width, height)
   for label in labels {
     tab.type(role(:field, label), "99999")
     tab.press(key)
     check_placed(tab, label, "Enter a number")
+    alert = tab.bounding_box(role(:alert))
+    expect alert.y + alert.height <= F64(height) + 1.0
     enter(tab, label, "20")
     expect explained(tab).is_empty()
   }

@@ -22,4 +22,7 @@
 /* On a phone the drawing stays in sight while the controls scroll under it. */
 @media (max-width: 56rem) and (min-height: 36rem) {
   .stage { position: sticky; top: 0; z-index: 5; box-shadow: 0 1px var(--border) }
+
+  /* So what's scrolled into view has to stop short of it. */
+  .stage ~ :global(.panel *) { scroll-margin-top: var(--stage-height) }
 }
