@@ -2,6 +2,8 @@
 import test_tabs { BrowserTab, css, role }
 
 pub const stage = css("#stage")
+pub const radius_labels = css("#stage .radius text")
+pub const selected_label = css("#stage .radius.selected text")
 
 // The stage's offset and scale, read from what it draws.
 pub fn placement(tab: BrowserTab) -> List<F64> {
@@ -44,7 +46,7 @@ pub fn path(tab: BrowserTab, class: Str) -> Text {
 }
 
 // What's written beside the radius handles.
-pub fn radii(tab: BrowserTab) -> List<Text> { tab.texts(css("#stage .radius text")) }
+pub fn radii(tab: BrowserTab) -> List<Text> { tab.texts(radius_labels) }
 
 pub const first_radii: List<Text> = ["40", "48 of 72", "32 of 48", "32", "64", "64"]
 
