@@ -1,7 +1,12 @@
+import json
 import test_tabs { BoundingBox, BrowserTab, css, open_tab }
 import ../driver { enter, radii, radius_labels, selected_label, stage, use_polygon }
+import ../rules/presets
+import ../rules/samples { island }
 
 with test_tabs
+
+const selected_handle = css(".radius.selected circle")
 
 fn is_inside(box: BoundingBox, frame: BoundingBox) -> Bool {
   frame.x <= box.x
@@ -43,5 +48,70 @@ test "the coupon's radii are apart, and on a phone each shows when it's selected
       check_whole_and_apart(tab)
       tab.click("Next corner")
     }
+  }
+}
+
+fn boxes(tab: BrowserTab, target: Str) -> List<BoundingBox> {
+  if tab.count(target) == 0 { [] } else { tab.bounding_boxes(target) }
+}
+
+fn gap_between(a: BoundingBox, b: BoundingBox) -> F64 {
+  max(
+    max(a.x - b.x - b.width, b.x - a.x - a.width),
+    max(a.y - b.y - b.height, b.y - a.y - a.height),
+  )
+}
+
+// The selected corner's label may only stand back from its handle to get clear of a cover.
+fn check_readable(tab: BrowserTab) {
+  (frame, covers) = (tab.bounding_box(stage), boxes(tab, css(".hint, .tools, .flag")))
+  (texts, handles) = (boxes(tab, css("#stage text")), boxes(tab, css(".radius circle")))
+  (chosen, handle) = (tab.bounding_box(selected_label), tab.bounding_box(selected_handle))
+  is_in_sight = handle.overlaps(frame) and not covers.any(cover => is_inside(handle, cover))
+  is_hemmed_in = is_in_sight and covers.any(cover => gap_between(handle, cover) < 40.0)
+  expect gap_between(chosen, handle) <= if is_hemmed_in { 70.0 } else { 10.0 }
+  for label in boxes(tab, radius_labels) {
+    expect texts.count(text => text.overlaps(label)) == 1
+    if label == chosen and not is_in_sight { continue }
+    expect is_inside(label, frame) and not covers.any(cover => cover.overlaps(label))
+    expect label == chosen or handles.any(it => 0.0 <= gap_between(label, it) <= 10.0)
+  }
+}
+
+test "labels are whole, apart and beside their handles, wherever a shape is panned" {
+  set_time_limit(120s)
+  (width, height, seed) = each((1280, 800, 1), (390, 800, 2), (320, 568, 3))
+  tab = open_tab("/")
+  tab.resize(width, height)
+  for round in 0..3 {
+    var design = island(u32(seed * 10 + round)) else panic("this seed gives no shape")
+    if round == 1 { design.set_every_radius(9999.99) }
+    if round == 2 { design.set_border(500) }
+    tab.store(:local, "design", json.encode(design))
+    tab.click("Show the whole shape")
+    check_readable(tab)
+
+    // This takes a handle to each corner and side of the drawing, and under what lies over it.
+    frame = tab.bounding_box(stage)
+    for (x, y) in [(0, 0), (5, 0), (10, 0), (10, 5), (10, 10), (9, 9), (6, 10), (2, 10), (0, 5)] {
+      tab.press_in(stage, "n")
+      if tab.count(selected_handle) == 0 { continue }
+      handle = tab.bounding_box(selected_handle)
+      to = (frame.x + frame.width * F64(x) / 10.0, frame.y + frame.height * F64(y) / 10.0)
+      tab.scroll_by(stage, handle.x + 6.0 - to.0, handle.y + 6.0 - to.1)
+      check_readable(tab)
+    }
+  }
+}
+
+test "and so are those of each starter" {
+  set_time_limit(120s)
+  (width, height) = each((1280, 800), (390, 800))
+  tab = open_tab("/")
+  tab.resize(width, height)
+  for preset in presets.all {
+    tab.click(preset.name)
+    check_readable(tab)
+    expect width == 390 or tab.count(radius_labels) == preset.design.vertices.size
   }
 }
