@@ -2,8 +2,8 @@
 import test_tabs { BrowserTab, css, role }
 
 pub const stage = css("#stage")
-pub const radius_labels = css("#stage .radius text")
-pub const selected_label = css("#stage .radius.selected text")
+pub const radius_labels = css("#stage .radius-label text")
+pub const selected_label = css("#stage .radius-label.selected text")
 
 // The stage's offset and scale, read from what it draws.
 pub fn placement(tab: BrowserTab) -> List<F64> {

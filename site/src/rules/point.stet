@@ -42,6 +42,10 @@ pub fn Bounds.around(points: [Point]) -> Bounds {
   Bounds { low, high }
 }
 
+pub fn Bounds.about(middle: Point, half: Point) -> Bounds {
+  Bounds { low: middle - half, high: middle + half }
+}
+
 pub fn Bounds.extent(self) -> Point { @high - @low }
 
 pub fn Bounds.middle(self) -> Point { @low.halfway_to(@high) }
@@ -51,4 +55,19 @@ pub fn Bounds.is_within(self, gap: F64, other: Bounds) -> Bool {
     and other.low.x <= @high.x + gap
     and @low.y <= other.high.y + gap
     and other.low.y <= @high.y + gap
+}
+
+// Two that only touch don't overlap.
+pub fn Bounds.overlaps(self, other: Bounds) -> Bool {
+  not (@high.x <= other.low.x
+    or other.high.x <= @low.x
+    or @high.y <= other.low.y
+    or other.high.y <= @low.y)
+}
+
+pub fn Bounds.contains(self, other: Bounds) -> Bool {
+  @low.x <= other.low.x
+    and other.high.x <= @high.x
+    and @low.y <= other.low.y
+    and other.high.y <= @high.y
 }

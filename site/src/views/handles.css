@@ -11,7 +11,8 @@ text {
   stroke-linejoin: round;
 }
 
-.handle { --ink: var(--shape-line); --lettering: var(--shape-line) }
+.handle,
+.radius-label { --ink: var(--shape-line); --lettering: var(--shape-line) }
 .squeezed { --ink: var(--squeeze); --lettering: var(--squeeze-text) }
 
 .handle rect,

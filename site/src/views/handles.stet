@@ -1,7 +1,9 @@
 // The handles, labels and marks, in the screen's coordinates so that zooming doesn't resize them.
+import page
 import ../rules/corner { Corner }
 import ../rules/grips { Handle, handles }
-import ../rules/point { Point }
+import ../rules/labels { Clutter, Label, Sight, Wish, arrange, name_box }
+import ../rules/point { Bounds, Point }
 import ../rules/words { corner_name, short }
 import ../state/camera
 import ../state/editor
@@ -12,10 +14,60 @@ const name_gap = 19.0
 // With more corners than this, their radii would bury the shape, so only the selected one's shows.
 const most_labeled = 16
 
-pub view Handles() {
-  for handle in handles(editor.fitted, camera.placement.scale, pull: editor.pull) {
-    <HandleMark handle={handle}/>
+// These lie over the stage.
+const overlays: List<Text> = [".stage .hint", ".stage .tools", ".stage .flag"]
+
+var sight = Sight { stage: Bounds.around([Point(0, 0)]) }
+
+live all_handles = handles(editor.fitted, camera.placement.scale, pull: editor.pull)
+live radius_labels = arrange(wishes(), editor.selected, clutter())
+
+view Watcher(selector: Str) {
+  task watch { await page.watch_rect(selector, _ => measure_sight()) }
+}
+
+fn measure_sight() {
+  stage = page.rect("#stage") else return
+  covers = overlays.filter_map(selector => page.rect(selector)).map(rect => {
+    low = Point(rect.x - stage.x, rect.y - stage.y)
+    Bounds { low, high: low + Point(rect.width, rect.height) }
+  })
+
+  @sight = Sight {
+    stage: Bounds { low: Point(0, 0), high: Point(stage.width, stage.height) },
+    covers,
   }
+}
+
+fn wishes() -> List<Wish> {
+  corners = editor.fitted.corners
+  @all_handles.filter_map(handle => {
+    :radius(index) = handle.grip else return none
+    if index != editor.selected and corners.size > most_labeled { return none }
+    corner = corners[index]
+    request = if corner.squeeze is none { "" } else { " of {short(F64(corner.asked))}" }
+    Wish {
+      corner: index,
+      text: corner.radius_text() + request,
+      handle: camera.on_screen(handle.point),
+      lean: corner.bisector(),
+    }
+  })
+}
+
+fn clutter() -> Clutter {
+  corners = editor.fitted.corners
+  points = @all_handles.map(handle => handle.point) + editor.trouble_spots
+  Clutter {
+    sight: @sight,
+    names: List.filled_by(corners.size, index => box_of_name(index, corners[index])),
+    marks: points.map(point => camera.on_screen(point)),
+  }
+}
+
+pub view Handles() {
+  for selector in ["#stage"] + overlays { <Watcher selector={selector}/> }
+  for handle in @all_handles { <HandleMark handle={handle}/> }
   for index, point in editor.trouble_spots key index {
     at = camera.on_screen(point)
     <g class="trouble" transform="translate({at.x} {at.y})">
@@ -23,6 +75,7 @@ pub view Handles() {
       <path d="M-3 -3 L3 3 M3 -3 L-3 3"/>
     </g>
   }
+  for label in @radius_labels.sorted_by(it => it.corner) { <RadiusLabel label={label}/> }
 }
 
 view HandleMark(handle: Handle) {
@@ -40,12 +93,26 @@ view HandleMark(handle: Handle) {
 
 view VertexMark(index: Int) {
   corner = editor.fitted.corners.get(index) else return
-  name_at = away_from_handle(corner, editor.fitted.inward) * name_gap
+  name_at = name_offset(corner)
+
+  // A name gives way to the selected corner's radius, if that has nowhere else to go.
+  box = box_of_name(index, corner)
+  has_room = @radius_labels.all(label => not label.box.overlaps(box))
 
   <g class="vertex" class.selected={index == editor.selected}>
     <rect x="-5" y="-5" width="10" height="10" rx="2"/>
-    <text x={name_at.x} y={name_at.y}>{corner_name(index)}</text>
+    if has_room {
+      <text x={name_at.x} y={name_at.y}>{corner_name(index)}</text>
+    }
   </g>
+}
+
+fn box_of_name(index: Int, corner: Corner) -> Bounds {
+  name_box(corner_name(index), camera.on_screen(corner.vertex) + name_offset(corner))
+}
+
+fn name_offset(corner: Corner) -> Point {
+  away_from_handle(corner, editor.fitted.inward) * name_gap
 }
 
 fn away_from_handle(corner: Corner, inward: F64) -> Point {
@@ -61,11 +128,24 @@ view RadiusMark(index: Int) {
 
   <g class="radius" class.selected={index == editor.selected} class.squeezed={is_squeezed}>
     <circle r="6"/>
-    if index == editor.selected or editor.fitted.corners.size <= most_labeled {
-      <text y={if corner.bisector().y < -0.1 { -name_gap } else { name_gap }}>
-        {corner.radius_text()}
-        if is_squeezed { " of {short(F64(corner.asked))}" }
-      </text>
-    }
+  </g>
+}
+
+view RadiusLabel(label: Label) {
+  corner = editor.fitted.corners.get(label.corner) else return
+
+  <g
+    class="radius-label"
+    class.selected={label.corner == editor.selected}
+    class.squeezed={corner.squeeze is not none}
+  >
+    <text
+      x={label.box.middle().x}
+      y={label.box.middle().y}
+      textLength={label.box.extent().x - 2.0 * labels.margin}
+      lengthAdjust="spacingAndGlyphs"
+    >
+      {label.text}
+    </text>
   </g>
 }

@@ -68,8 +68,9 @@ fn check_readable(tab: BrowserTab) {
   (texts, handles) = (boxes(tab, css("#stage text")), boxes(tab, css(".radius circle")))
   (chosen, handle) = (tab.bounding_box(selected_label), tab.bounding_box(selected_handle))
   is_in_sight = handle.overlaps(frame) and not covers.any(cover => is_inside(handle, cover))
-  is_hemmed_in = is_in_sight and covers.any(cover => gap_between(handle, cover) < 40.0)
-  expect gap_between(chosen, handle) <= if is_hemmed_in { 70.0 } else { 10.0 }
+  in_the_way = covers.filter(cover => is_in_sight and gap_between(handle, cover) < 40.0)
+  expect gap_between(chosen, handle) <= 10.0
+    or in_the_way.any(cover => gap_between(chosen, handle) <= cover.height + 20.0)
   for label in boxes(tab, radius_labels) {
     expect texts.count(text => text.overlaps(label)) == 1
     if label == chosen and not is_in_sight { continue }
