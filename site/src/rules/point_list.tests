@@ -23,3 +23,19 @@ test "each mistake is named" {
 test "no text makes it panic" (text: Text) {
   _ = read_polygon(text) catch problem { expect not problem.message().is_empty() }
 }
+
+fn corners_of(text: Str) -> List<(F64, F64)> {
+  read_polygon(text).points().map(point => (point.x, point.y))
+}
+
+test "the attribute that's read is the one named points" {
+  text = each(
+    `<polygon data-points="1,1 9,1 5,5" points = "0,0 100,0 50,80"/>`,
+    `<polygon points = "0,0 100,0 50,80"/>`,
+  )
+  expect corners_of(text) == [(0, 0), (100, 0), (50, 80)]
+}
+
+test "numbers can run together" {
+  expect corners_of("0,80 .5.5 1e2-5 900e-1,80") == [(0, 80), (0.5, 0.5), (100, -5), (90, 80)]
+}
