@@ -2,6 +2,8 @@
 import ./design { Design, Refusal, Spot, Vertex, distance_near, max_pixels }
 import ./point { Bounds, Point }
 
+const markup_signs = ascii_set("<>=")
+
 pub type Unreadable = not_a_number(Text) | out_of_range(Text) | unpaired | refused(Refusal)
 
 pub fn Unreadable.message(self) -> Text {
@@ -16,7 +18,7 @@ pub fn Unreadable.message(self) -> Text {
 // Takes pairs such as "0,0 40,0 0,30", or an SVG <polygon> that has them. The radii and the border
 // start out in proportion to the shape, and smaller if it has many corners.
 pub fn read_polygon(text: Str) -> Design {
-  spots = read_spots(text.cut_text("points=").1.map(rest => quoted(rest)) else text)
+  spots = read_spots(points_attribute(text) else text)
   if spots.is_empty() { fail Unreadable.refused(:too_few) }
   extent = Bounds.around(spots.map(spot => spot.point())).extent()
   size = min(extent.x, extent.y)
@@ -27,15 +29,37 @@ pub fn read_polygon(text: Str) -> Design {
   }
 }
 
-// What's between the quotation marks that the text starts with.
-fn quoted(text: Str) -> Str {
-  if text.strip_prefix("'") is some(rest) { return rest.cut('\'').0 }
-  (text.strip_prefix("\"") else text).cut('"').0
+// The value of the first attribute named `points`, which may have been pasted without its tag. The
+// word doesn't count in another attribute's value, in a comment or between tags.
+fn points_attribute(text: Str) -> Str? {
+  var rest = text
+  loop {
+    at = try rest.bytes.find_in(markup_signs)
+    (before, sign, after) = (rest[..at], rest[at], rest[at + 1..])
+    rest = match sign {
+      '<' if after.starts_with("!--") => try after.cut_text("-->").1
+      '<' if after.starts_with("![CDATA[") => try after.cut_text("]]>").1
+      '<' => after
+      '>' => after[(try after.find('<'))..]
+      else => {
+        quoted = cut_quoted(after.trim())
+        if before.words().list().last() == "points" { return quoted?.0 else after }
+        quoted?.1 else after
+      }
+    }
+  }
+}
+
+// What's between the quotation marks that the text starts with, and what follows them.
+fn cut_quoted(text: Str) -> (Str, Str)? {
+  if not (text.starts_with("\"") or text.starts_with("'")) { return none }
+  (value, rest) = text[1..].cut(text[0])
+  (value, rest else "")
 }
 
 // Tools often repeat a point, or end with the first one again, so those repeats are dropped.
 fn read_spots(text: Str) -> List<Spot> {
-  numbers = text.replace(",", " ").words().list().map(word => read_number(word))
+  numbers = text.replace(",", " ").words().list().flat_map(word => read_numbers(word))
   if numbers.size % 2 == 1 { fail Unreadable.unpaired }
   var spots = List<Spot>()
   for pair in numbers.chunks(2) {
@@ -47,8 +71,35 @@ fn read_spots(text: Str) -> List<Spot> {
   spots
 }
 
-fn read_number(word: Str) -> F64 {
-  number = word.to_float() else fail Unreadable.not_a_number(word)
-  if number.abs() > F64(max_pixels) { fail Unreadable.out_of_range(word) }
-  number
+fn read_numbers(word: Str) -> List<F64> {
+  parts = split_numbers(word)
+  numbers = parts.map(part => part.to_float() else fail Unreadable.not_a_number(word))
+  for index, number in numbers {
+    if number.abs() > F64(max_pixels) { fail Unreadable.out_of_range(parts[index]) }
+  }
+
+  numbers
+}
+
+// As in SVG, another number starts at a sign that isn't an exponent's, or at a point that can't
+// belong to this one.
+fn split_numbers(word: Str) -> List<Str> {
+  var parts = List<Str>(), start = 0, is_past_point = false
+  for at, byte in word.bytes {
+    starts_another = match byte {
+      '+' | '-' => at > start and word[at - 1] is not 'e' | 'E'
+      '.' => is_past_point
+      else => false
+    }
+
+    if starts_another {
+      parts.push(word[start..at])
+      (start, is_past_point) = (at, false)
+    }
+
+    if byte is '.' | 'e' | 'E' { is_past_point = true }
+  }
+
+  parts.push(word[start..])
+  parts
 }

@@ -9,6 +9,8 @@ test "points are read however they're laid out" {
     " 0 0\n8e1, 0\n80 0\n-0.501 40\n0 0\n",
     `<polygon id="p1" points="0,0 80,0 -.5,40" stroke-width="2"/>`,
     `<polygon points='0,0 80,0 -0.5,40'/>`,
+    `points="0,0 80,0 -0.5,40`,
+    `points=0,0 80,0 -0.5,40`,
   )
   expect read_polygon(text) == shape([(0, 0, 4), (80, 0, 4), (-0.5, 40, 4)], border: 1)
 }
@@ -18,6 +20,10 @@ test "each mistake is named" {
   expect read_polygon("0,0 5,5 9") fails Unreadable.unpaired
   expect read_polygon("0,0 5px,5 9,0") fails Unreadable.not_a_number("5px")
   expect read_polygon("0,0 5,5 -10001,0") fails Unreadable.out_of_range("-10001")
+  expect read_polygon("0,0 5,5 9-10001") fails Unreadable.out_of_range("-10001")
+  expect read_polygon(`<polygon data-points="0,0 5,5 9,0"/>`) fails Unreadable.not_a_number(
+    "<polygon"
+  )
   expect read_polygon(List.filled_by(101, i => "{i},{i % 2}").join(" ")) fails Unreadable.refused(
     :too_many
   )
