@@ -22,6 +22,7 @@ var sight = Sight { stage: Bounds.around([Point(0, 0)]) }
 live all_handles = handles(editor.fitted, camera.placement.scale, pull: editor.pull)
 live radius_labels = arrange(wishes(), editor.selected, clutter())
 
+// This draws nothing. It's a view so that each element can have a task of its own.
 view Watcher(selector: Str) {
   task watch { await page.watch_rect(selector, _ => measure_sight()) }
 }
