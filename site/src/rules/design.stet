@@ -1,8 +1,10 @@
 // What the designer has asked for. Nothing that's been fitted is ever written back here, which is
 // how a radius comes back when there's room. The numbers are decimals, so they're kept exactly.
 import json { Json }
+import ./pins { Axis, Pin, Pins }
 import ./point { Point }
 import ./ring { after, before }
+import ./shape_box { ShapeBox }
 
 // Every two pieces of an outline are compared at each step of a drag, so there has to be a limit.
 pub const max_corners = 100
@@ -17,7 +19,7 @@ pub type Coordinate = Pixels
 pub type Distance = Pixels where 0 <= it <= max_pixels, "Enter a number from 0 to 10000."
 
 pub data Spot is Json { x: Coordinate, y: Coordinate }
-pub data Vertex is Json { spot: Spot, radius: Distance }
+pub data Vertex is Json { spot: Spot, radius: Distance, pins: Pins = Pins {} }
 
 pub table Refusal | message: Str {
   same_spot       | "Two neighboring corners can't be on the same spot."
@@ -99,7 +101,14 @@ pub fn Design.set_border(edit self, border: Distance) {
   @border = border
 }
 
-// Adds a corner in the middle of an edge, with the radius of the corner before it.
+pub fn Design.set_pin(edit self, index: Int, axis: Axis, pin: Pin) {
+  require 0 <= index < @vertices.size
+
+  @vertices[index].pins = @vertices[index].pins.with_pin(axis, pin)
+}
+
+// Adds a corner in the middle of an edge, with the radius of the corner before it, and the pins
+// that its neighbors share.
 pub fn Design.split_edge(edit self, edge: Int) {
   require 0 <= edge < @vertices.size
 
@@ -116,7 +125,9 @@ pub fn Design.split_edge(edit self, edge: Int) {
   (from, to) = (@vertices[edge], @vertices[after(edge, @vertices.size)])
   spot = Spot.near(from.spot.point().halfway_to(to.spot.point()))
   if spot == from.spot or spot == to.spot { fail Refusal.same_spot }
-  @vertices.insert(edge + 1, Vertex { ..from, spot })
+  box = @box()
+  pins = box.pins_at(from.spot, from.pins).shared_with(box.pins_at(to.spot, to.pins))
+  @vertices.insert(edge + 1, Vertex { ..from, spot, pins })
 }
 
 pub fn Design.remove(edit self, index: Int) {
@@ -138,6 +149,10 @@ pub fn Design.remove(edit self, index: Int) {
   _ = rest.remove(index)
   self = Design(rest, @border)
 }
+
+pub fn Design.spots(self) -> List<Spot> { @vertices.map(vertex => vertex.spot) }
+
+pub fn Design.box(self) -> ShapeBox { ShapeBox.around(@spots()) }
 
 pub fn Design.points(self) -> List<Point> { @vertices.map(vertex => vertex.spot.point()) }
 

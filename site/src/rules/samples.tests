@@ -2,7 +2,9 @@
 import math { tau }
 import random
 import ./design { Coordinate, Design, Distance, Pixels, Spot, Vertex, distance_near }
+import ./pins { Axis }
 import ./point { Point }
+import ./presets
 
 // Each corner is its x, its y and its radius.
 pub fn shape(corners: [(Coordinate, Coordinate, Distance)], border: Distance = 0) -> Design {
@@ -13,6 +15,15 @@ pub fn shape(corners: [(Coordinate, Coordinate, Distance)], border: Distance = 0
 // A rectangle of 200 by 100, with its radii clockwise from the top left.
 pub fn card(radii: [Distance], border: Distance = 0) -> Design {
   shape([(0, 0, radii[0]), (200, 0, radii[1]), (200, 100, radii[2]), (0, 100, radii[3])], border)
+}
+
+pub fn starter(name: Str) -> Design {
+  presets.all.first_where(it => it.name == name)?.design else panic("there's no such starter")
+}
+
+// The first letter of each corner's own pin, with a dash for Scale.
+pub fn pin_letters(design: Design, axis: Axis) -> Text {
+  design.vertices.map(it => Text(it.pins.along(axis).label(axis)[..1])).join("").replace("S", "-")
 }
 
 // A generated corner. Its grid is coarse, so that edges are often in line, equal or on top of each

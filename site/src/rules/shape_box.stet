@@ -1,0 +1,36 @@
+// The smallest upright rectangle round a shape's corners. Unlike a Bounds, it's exact.
+import ./design { Coordinate, Pixels, Spot }
+import ./pins { Axis, Pin, Pins }
+
+pub data Span { low: Coordinate, high: Coordinate }
+pub data ShapeBox { across: Span, down: Span }
+
+pub fn ShapeBox.around(spots: [Spot]) -> ShapeBox {
+  require not spots.is_empty()
+
+  ShapeBox {
+    across: Span.around(spots.map(spot => spot.x)),
+    down: Span.around(spots.map(spot => spot.y)),
+  }
+}
+
+fn Span.around(places: [Coordinate]) -> Span {
+  require not places.is_empty()
+
+  var low = places[0], high = places[0]
+  for place in places { (low, high) = (min(low, place), max(high, place)) }
+  Span { low, high }
+}
+
+// The side that a place is on, if it's on one.
+pub fn Span.side_at(self, place: Coordinate) -> Pin? {
+  if place == @low { :start } else if place == @high { :end } else { none }
+}
+
+// A corner that's on a side counts as pinned to that side, whatever its own pin is.
+pub fn ShapeBox.pins_at(self, spot: Spot, own: Pins) -> Pins {
+  Pins {
+    across: @across.side_at(spot.x) else own.across,
+    down: @down.side_at(spot.y) else own.down,
+  }
+}
