@@ -3,8 +3,9 @@
 import json { Json }
 import ./pins { Axis, Pin, Pins }
 import ./point { Point }
+import ./resizing { resized }
 import ./ring { after, before }
-import ./shape_box { ShapeBox }
+import ./shape_box { Extent, ShapeBox }
 
 // Every two pieces of an outline are compared at each step of a drag, so there has to be a limit.
 pub const max_corners = 100
@@ -27,9 +28,17 @@ pub table Refusal | message: Str {
   too_many        | "A shape can have at most 100 corners."
 }
 
-pub type Design { pub readonly vertices: List<Vertex>, pub readonly border: Distance }
+pub type Design {
+  pub readonly vertices: List<Vertex>,
+  pub readonly border: Distance,
+  // Where the corners were when it was last reshaped, if it's now at another size.
+  resized_from: List<Spot>? = none,
+}
   claim 3 <= @vertices.size <= max_corners
   claim has_no_empty_edge(@vertices)
+  claim if @resized_from is some(start) {
+    follows_from(start, @vertices.map(it => it.pins), @vertices.map(it => it.spot))
+  }
 
 pub Design is Json
 
@@ -43,6 +52,13 @@ fn has_no_empty_edge(vertices: [Vertex]) -> Bool {
   }
 
   true
+}
+
+// Whether these are just the spots that a starting shape has at some other size.
+fn follows_from(start: [Spot], pins: [Pins], spots: [Spot]) -> Bool {
+  if spots.is_empty() or start.size != spots.size or pins.size != spots.size { return false }
+  wanted = resized(start, pins, ShapeBox.around(spots).size()) catch _ { return false }
+  wanted == spots and start != spots
 }
 
 pub fn Design.new(take vertices: List<Vertex>, border: Distance) -> Design {
@@ -74,6 +90,8 @@ pub fn Design.move(edit self, index: Int, spot: Spot) {
     fail Refusal.same_spot
   }
 
+  if spot == @vertices[index].spot { return }
+  @resized_from = none
   @vertices[index].spot = spot
 }
 
@@ -104,7 +122,19 @@ pub fn Design.set_border(edit self, border: Distance) {
 pub fn Design.set_pin(edit self, index: Int, axis: Axis, pin: Pin) {
   require 0 <= index < @vertices.size
 
+  if pin == @vertices[index].pins.along(axis) { return }
+  @resized_from = none
   @vertices[index].pins = @vertices[index].pins.with_pin(axis, pin)
+}
+
+pub fn Design.resize(edit self, size: Extent) {
+  start = @starting_spots()
+  spots = resized(start, @pins(), size)
+  self = Design {
+    vertices: List.filled_by(spots.size, i => Vertex { ..@vertices[i], spot: spots[i] }),
+    border: @border,
+    resized_from: if spots == start { none } else { start },
+  }
 }
 
 // Adds a corner in the middle of an edge, with the radius of the corner before it, and the pins
@@ -127,6 +157,7 @@ pub fn Design.split_edge(edit self, edge: Int) {
   if spot == from.spot or spot == to.spot { fail Refusal.same_spot }
   box = @box()
   pins = box.pins_at(from.spot, from.pins).shared_with(box.pins_at(to.spot, to.pins))
+  @resized_from = none
   @vertices.insert(edge + 1, Vertex { ..from, spot, pins })
 }
 
@@ -151,6 +182,11 @@ pub fn Design.remove(edit self, index: Int) {
 }
 
 pub fn Design.spots(self) -> List<Spot> { @vertices.map(vertex => vertex.spot) }
+
+pub fn Design.pins(self) -> List<Pins> { @vertices.map(vertex => vertex.pins) }
+
+// The corners as they were when it was last reshaped, which every size is worked out from.
+pub fn Design.starting_spots(self) -> List<Spot> { @resized_from else @spots() }
 
 pub fn Design.box(self) -> ShapeBox { ShapeBox.around(@spots()) }
 

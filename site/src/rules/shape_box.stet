@@ -4,6 +4,7 @@ import ./pins { Axis, Pin, Pins }
 
 pub data Span { low: Coordinate, high: Coordinate }
 pub data ShapeBox { across: Span, down: Span }
+pub data Extent { width: Pixels, height: Pixels }
 
 pub fn ShapeBox.around(spots: [Spot]) -> ShapeBox {
   require not spots.is_empty()
@@ -21,6 +22,10 @@ fn Span.around(places: [Coordinate]) -> Span {
   for place in places { (low, high) = (min(low, place), max(high, place)) }
   Span { low, high }
 }
+
+pub fn Span.length(self) -> Pixels { @high - @low }
+
+pub fn ShapeBox.size(self) -> Extent { Extent { width: @across.length(), height: @down.length() } }
 
 // The side that a place is on, if it's on one.
 pub fn Span.side_at(self, place: Coordinate) -> Pin? {
