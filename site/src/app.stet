@@ -8,6 +8,7 @@ import ./views/export_dialog { ExportDialog }
 import ./views/help_dialog { HelpDialog }
 import ./views/points_dialog { PointsDialog }
 import ./views/report { Report }
+import ./views/size_panel { SizePanel }
 import ./views/stage { Stage }
 import ./views/starters { Starters }
 import ./views/top_bar { TopBar }
@@ -20,6 +21,7 @@ view Page() {
     <aside class="panel">
       <CornerPanel/>
       <BorderPanel/>
+      <SizePanel/>
       <Report/>
     </aside>
     match screen.sheet {

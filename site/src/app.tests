@@ -51,7 +51,9 @@ test "every field says what it takes, whatever is wrong, and takes what it says"
   set_time_limit(120s)
   (label, least) = number_fields[each(0..number_fields.size)]
   tab = open_tab("/")
-  expect tab.count(css("input:not([type=range])")) == number_fields.size
+
+  // The other two are for the size, and size_panel.tests tries those.
+  expect tab.count(css("input:not([type=range])")) == number_fields.size + 2
   for text in ["{F64(least) - 0.01}", "10000.01", "0.001", "5px", "9".repeat(20)] {
     for key in ["enter", "tab"] {
       tab.type(role(:field, label), text)

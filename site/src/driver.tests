@@ -73,3 +73,24 @@ pub fn centers(tab: BrowserTab, selector: Str) -> List<(F64, F64)> {
     )
   )
 }
+
+// Each corner's position, read from where its edge starts.
+pub fn corners(tab: BrowserTab) -> List<(F64, F64)> {
+  List.filled_by(tab.count(css("#stage .edge")), index => {
+    edge = css("#stage :nth-child({index + 1} of .edge)")
+    line = tab.attribute(edge, "d") else panic("there's no path")
+    numbers = line[1..].words().list().filter_map(word => word.to_float())
+    (numbers[0], numbers[1])
+  })
+}
+
+pub fn size(tab: BrowserTab) -> List<F64> {
+  ["Shape width", "Shape height"].filter_map(label => tab.value(role(:field, label)).to_float())
+}
+
+pub fn select(tab: BrowserTab, name: Str) {
+  while tab.texts(css(".panel h2"))[0] != "Corner {name}" { tab.click("Next corner") }
+}
+
+// All that the panel's fields are explaining.
+pub fn refusal(tab: BrowserTab) -> Text { tab.texts(css(".panel [role=alert]")).join(" ") }

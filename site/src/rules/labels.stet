@@ -114,7 +114,7 @@ fn mark_at(center: Point) -> Bounds { Bounds.about(center, Point(handle_reach, h
 
 fn Clutter.marks_under(self, box: Bounds) -> Int { @marks.count(it => mark_at(it).overlaps(box)) }
 
-fn Sight.shows_whole(self, box: Bounds) -> Bool {
+pub fn Sight.shows_whole(self, box: Bounds) -> Bool {
   claim result
     == (@stage.low.x <= box.low.x
       and @stage.low.y <= box.low.y

@@ -5,6 +5,8 @@ import ./ring { after }
 import ./shape_box { Extent, ShapeBox, Span }
 import ./words { corner_name, edge_name }
 
+pub const what_a_size_takes = "Enter a number above 0, with at most two decimals."
+
 pub type Misfit =
   | not_above_zero
   | flat(Axis)
@@ -89,7 +91,7 @@ fn is_inside(box: ShapeBox, size: Extent, landing: Landing) -> Bool {
 // `count` is how many corners the shape has.
 pub fn Misfit.message(self, count: Int) -> Text {
   match self {
-    :not_above_zero => "Enter a number above 0, with at most two decimals."
+    :not_above_zero => what_a_size_takes
     :flat(axis) => "A {axis.length_name} of 0 can't be changed. Move a corner first."
     :collapsed(edge) =>
       "At that size, the ends of edge {edge_name(edge, count)} would land on one spot."

@@ -1,6 +1,7 @@
 // The smallest upright rectangle round a shape's corners. Unlike a Bounds, it's exact.
 import ./design { Coordinate, Pixels, Spot }
 import ./pins { Axis, Pin, Pins }
+import ./point { Point }
 
 pub data Span { low: Coordinate, high: Coordinate }
 pub data ShapeBox { across: Span, down: Span }
@@ -39,3 +40,11 @@ pub fn ShapeBox.pins_at(self, spot: Spot, own: Pins) -> Pins {
     down: @down.side_at(spot.y) else own.down,
   }
 }
+
+pub fn Extent.along(self, axis: Axis) -> Pixels { if axis == :across { @width } else { @height } }
+
+pub fn Extent.with_length(self, axis: Axis, length: Pixels) -> Extent {
+  if axis == :across { Extent { ..self, width: length } } else { Extent { ..self, height: length } }
+}
+
+pub fn Extent.point(self) -> Point { Point(F64(@width), F64(@height)) }

@@ -1,4 +1,5 @@
 // How corners, edges and numbers are written.
+import ./point { Point }
 import ./ring { after }
 
 const letters = "ABCDEFGHIJKLMNOPQRSTUVWXYZ"
@@ -35,6 +36,8 @@ pub fn short_beside(value: F64, other: F64, places: Int = 2) -> Text {
 
   short(value, places: enough)
 }
+
+pub fn size_text(size: Point) -> Text { "{short(size.x)} × {short(size.y)} px" }
 
 expect [0, 25, 26, 99].map(corner_name) == ["A", "Z", "A2", "V4"]
 expect edge_name(3, 4) == "D–A"

@@ -1,6 +1,7 @@
 // Which part of the plane the stage shows.
 import page
 import extra/gestures { Motion, Placement }
+import ../rules/labels { Sight }
 import ../rules/point { Bounds, Point }
 import ./editor
 
@@ -12,6 +13,12 @@ const bar_height = 64.0
 
 // How many of the screen's pixels a key pans by.
 const pan_step = 80.0
+
+// How far a corner's square reaches on each side of the corner.
+const square_reach = 6.0
+
+// These lie over the stage.
+pub const overlays: List<Text> = [".stage .hint", ".stage .tools", ".stage .flag"]
 
 pub var placement = Placement {}
 
@@ -45,6 +52,20 @@ fn stage_size() -> Point? {
   page.rect("#stage").map(stage => Point(stage.width, stage.height))
 }
 
+pub fn measure_sight() -> Sight? {
+  stage = try page.rect("#stage")
+  covers = overlays.filter_map(selector => page.rect(selector)).map(rect => {
+    low = Point(rect.x - stage.x, rect.y - stage.y)
+    Bounds { low, high: low + Point(rect.width, rect.height) }
+  })
+
+  Sight { stage: Bounds { low: Point(0, 0), high: Point(stage.width, stage.height) }, covers }
+}
+
+fn shape_on_screen() -> Bounds {
+  Bounds.around(editor.current.points().map(point => on_screen(point)))
+}
+
 pub fn frame_shape() {
   size = stage_size() else return
   bounds = Bounds.around(editor.current.points())
@@ -59,10 +80,17 @@ pub fn frame_shape() {
 // Undo can bring back a shape that's somewhere else, or of quite another size.
 pub fn frame_if_lost() {
   size = stage_size() else return
-  shown = Bounds.around(editor.current.points().map(point => on_screen(point)))
+  shown = shape_on_screen()
   is_in_view = shown.is_within(0.0, Bounds { low: Point(0, 0), high: size })
   is_well_sized = 0.25 < shown.extent().length() / size.length() < 1.0
   if not is_in_view or not (is_well_sized or @is_steered) { frame_shape() }
+}
+
+pub fn frame_unless_whole() {
+  sight = measure_sight() else return
+  shown = shape_on_screen()
+  squares = Bounds { low: shown.low - square_reach, high: shown.high + square_reach }
+  if not sight.shows_whole(squares) { frame_shape() }
 }
 
 task follow_window {

@@ -1,5 +1,6 @@
 // The steps that involve both the design and the camera.
 import ../rules/design { Design }
+import ../rules/shape_box { Extent }
 import ./camera
 import ./editor
 
@@ -7,6 +8,11 @@ pub fn start_from(take design: Design) {
   editor.replace_with(design)
   editor.select(editor.fitted.corners.find_where(corner => corner.squeeze is not none) else 0)
   camera.frame_shape()
+}
+
+pub fn resize(size: Extent) {
+  editor.resize(size)
+  camera.frame_unless_whole()
 }
 
 pub fn undo() {

@@ -10,6 +10,7 @@ import ../rules/inset { inset_of }
 import ../rules/outline { fit }
 import ../rules/point { Point }
 import ../rules/presets
+import ../rules/shape_box { Extent }
 
 live saved = storage.slot("design", presets.all[0].design, on.outside_change: forget_history())
 live kept = @saved.value
@@ -29,6 +30,7 @@ var chosen = 1
 var swaps = 0
 
 pub live current = @draft else @kept
+pub live box = @current.box()
 pub live fitted = fit(@current)
 pub live border = inset_of(@fitted, @current.border)
 pub live finished = Drawing(@fitted, @border)
@@ -83,6 +85,12 @@ pub fn change(make_change: fn(edit Design) fails Refusal) { keep(changed(make_ch
 pub fn move_selected(spot: Spot) {
   var next = @current
   next.move(@selected, spot)
+  keep(next)
+}
+
+pub fn resize(size: Extent) {
+  var next = @current
+  next.resize(size)
   keep(next)
 }
 

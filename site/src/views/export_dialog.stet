@@ -6,7 +6,7 @@ import widgets/dialog
 import widgets/tabs
 import ../rules/drawing { count_pieces }
 import ../rules/formats { Format }
-import ../rules/words { short }
+import ../rules/words { size_text }
 import ../state/editor
 import ./shape { Thumbnail }
 
@@ -43,13 +43,11 @@ pub view ExportDialog(on.close) {
 }
 
 view Contents() {
-  live extent = editor.finished.bounds.extent()
-
   <div class="contents">
     <div class="picture"><Thumbnail drawing={editor.finished}/></div>
     <dl>
       <dt>"Size"</dt>
-      <dd>"{short(@extent.x)} × {short(@extent.y)} px"</dd>
+      <dd>{size_text(editor.finished.bounds.extent())}</dd>
       <dt>"Outline"</dt>
       <dd>
         {count_pieces(editor.finished.outer)}

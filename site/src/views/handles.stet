@@ -14,9 +14,6 @@ const name_gap = 19.0
 // With more corners than this, their radii would bury the shape, so only the selected one's shows.
 const most_labeled = 16
 
-// These lie over the stage.
-const overlays: List<Text> = [".stage .hint", ".stage .tools", ".stage .flag"]
-
 var sight = Sight { stage: Bounds.around([Point(0, 0)]) }
 
 live all_handles = handles(editor.fitted, camera.placement.scale, pull: editor.pull)
@@ -24,20 +21,7 @@ live radius_labels = arrange(wishes(), editor.selected, clutter())
 
 // This draws nothing. It's a view so that each element can have a task of its own.
 view Watcher(selector: Str) {
-  task watch { await page.watch_rect(selector, _ => measure_sight()) }
-}
-
-fn measure_sight() {
-  stage = page.rect("#stage") else return
-  covers = overlays.filter_map(selector => page.rect(selector)).map(rect => {
-    low = Point(rect.x - stage.x, rect.y - stage.y)
-    Bounds { low, high: low + Point(rect.width, rect.height) }
-  })
-
-  @sight = Sight {
-    stage: Bounds { low: Point(0, 0), high: Point(stage.width, stage.height) },
-    covers,
-  }
+  task watch { await page.watch_rect(selector, _ => @sight = camera.measure_sight() else @sight) }
 }
 
 fn wishes() -> List<Wish> {
@@ -67,7 +51,7 @@ fn clutter() -> Clutter {
 }
 
 pub view Handles() {
-  for selector in ["#stage"] + overlays { <Watcher selector={selector}/> }
+  for selector in ["#stage"] + camera.overlays { <Watcher selector={selector}/> }
   for handle in @all_handles { <HandleMark handle={handle}/> }
   for index, point in editor.trouble_spots key index {
     at = camera.on_screen(point)

@@ -1,14 +1,17 @@
 // The fields that take a number, and what each says when it refuses one.
 import notices { Notice, Notices }
 import ../rules/design { Pixels, max_pixels }
+import ../rules/resizing { what_a_size_takes }
 import ../rules/words { short }
 import ../state/editor
 
-pub table NumberField | label: Str   | least: Pixels | shares_row: Bool {
-  radius              | "Radius"     | 0             | false
-  width               | "Width"      | 0             | false
-  x                   | "X position" | -max_pixels   | true
-  y                   | "Y position" | -max_pixels   | true
+pub table NumberField | label: Str     | least: Pixels | shares_row: Bool {
+  radius              | "Radius"       | 0             | false
+  width               | "Width"        | 0             | false
+  x                   | "X position"   | -max_pixels   | true
+  y                   | "Y position"   | -max_pixels   | true
+  shape_width         | "Shape width"  | 0.01          | false
+  shape_height        | "Shape height" | 0.01          | false
 }
 
 // Stet reads what's typed, in the reader's own way of writing numbers, but its notice doesn't say
@@ -42,6 +45,7 @@ fn NumberField.is_refused_by(self, notice: Notice) -> Bool {
 }
 
 fn NumberField.what_it_takes(self) -> Text {
+  if self is :shape_width | :shape_height { return what_a_size_takes }
   range = "{short(F64(@least))} to {short(F64(max_pixels))}"
   "Enter a number from {range}, with at most two decimals."
 }

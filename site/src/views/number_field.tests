@@ -76,6 +76,24 @@ test "so is a position that's refused for being a neighbor's" {
   expect explained(tab).is_empty()
 }
 
+test "so is a size, whether it's no number or doesn't suit the shape" {
+  set_time_limit(120s)
+  (width, height) = each((1280, 800), (900, 380), (360, 740))
+  tab = open_tab("/")
+  tab.resize(width, height)
+  for label in ["Shape width", "Shape height"] {
+    for (typed, text) in [("50", "opposite way"), ("1.234", "above 0"), ("99999", "the limit")] {
+      enter(tab, label, typed)
+      check_placed(tab, label, text)
+      alert = tab.bounding_box(role(:alert))
+      expect alert.y + alert.height <= F64(height) + 1.0 and explained(tab) == [label]
+    }
+
+    enter(tab, label, "300")
+    expect explained(tab).is_empty()
+  }
+}
+
 type Choice = button | key | press | link | add | remove | undo | starter | polygon | earlier
 
 fn choose_another(tab: BrowserTab, choice: Choice) {
@@ -102,9 +120,11 @@ test "every explanation goes when another corner or shape is chosen, in any way"
   drag(tab, (480, 340), (460, 320))
   tab.click("Tab")
   for label in labels { enter(tab, label, "wrong") }
+  enter(tab, "Shape width", "wrong")
+  enter(tab, "Shape height", "1")
   drag(tab, (220, 0), (220, 0))
   tab.click("Zoom out")
-  expect explained(tab) == labels
+  expect explained(tab) == labels + ["Shape width", "Shape height"]
 
   // This one is only refused as the choice is made.
   tab.type(role(:field, "Radius"), "-1")
