@@ -2,7 +2,8 @@
 
 @palette { color: #5b4bdb }
 
-/* Violet is the shape, amber is an edge that's too short, and red is what can't be exported. */
+/* Violet is the shape, amber is an edge that's too short, red is what can't be exported, and teal
+   is for resizing. */
 :root {
   --paper: light-dark(#f7f6f2, #15141c);
   --paper-dot: light-dark(#d6d3ca, #302e3d);
@@ -12,6 +13,7 @@
   --shape-line: light-dark(#4a3bc4, #b5abff);
   --squeeze: light-dark(#f09000, #ffb03a);
   --squeeze-text: light-dark(#935200, #ffc46b);
+  --pin: light-dark(#0a8a84, #4fd6cc);
   --flaw: light-dark(#d6233c, #ff6b7d);
 }
 

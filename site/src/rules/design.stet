@@ -190,6 +190,13 @@ pub fn Design.starting_spots(self) -> List<Spot> { @resized_from else @spots() }
 
 pub fn Design.box(self) -> ShapeBox { ShapeBox.around(@spots()) }
 
+pub fn Design.starting_box(self) -> ShapeBox { ShapeBox.around(@starting_spots()) }
+
+// The pins that a resize would go by.
+pub fn Design.pins_in_force(self, index: Int) -> Pins {
+  @starting_box().pins_at(@starting_spots()[index], @vertices[index].pins)
+}
+
 pub fn Design.points(self) -> List<Point> { @vertices.map(vertex => vertex.spot.point()) }
 
 pub fn Spot.point(self) -> Point { Point(F64(@x), F64(@y)) }

@@ -1,9 +1,9 @@
 // What a corner keeps to when the whole shape is resized.
 import json { Json }
 
-pub table Axis | length_name: Str {
-  across       | "width"
-  down         | "height"
+pub table Axis | label: Str | length_name: Str {
+  across       | "Across" | "width"
+  down         | "Down" | "height"
 }
 
 // `start` and `end` are the box's two sides along an axis.

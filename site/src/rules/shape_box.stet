@@ -33,6 +33,12 @@ pub fn Span.side_at(self, place: Coordinate) -> Pin? {
   if place == @low { :start } else if place == @high { :end } else { none }
 }
 
+// The names of the sides that a spot is on.
+pub fn ShapeBox.sides_at(self, spot: Spot) -> List<Text> {
+  sides = [@across.side_at(spot.x)?.across, @down.side_at(spot.y)?.down]
+  sides.filter_map(side => side?.lower_ascii())
+}
+
 // A corner that's on a side counts as pinned to that side, whatever its own pin is.
 pub fn ShapeBox.pins_at(self, spot: Spot, own: Pins) -> Pins {
   Pins {

@@ -8,6 +8,7 @@ import ../state/editor
 import ./distance_field { DistanceField }
 import ./icon_button { IconButton }
 import ./number_field { Explanation, NumberField, RefusedNumber }
+import ./pin_fields { PinFields }
 
 pub view CornerPanel() {
   live chosen = editor.fitted.corners[editor.selected]
@@ -41,6 +42,7 @@ pub view CornerPanel() {
     <Position key={editor.selected} spot={editor.current.vertices[editor.selected].spot}/>
     <RefusedNumber field={:x}/>
     <RefusedNumber field={:y}/>
+    <PinFields/>
     <EdgeLengths/>
     <p class="verdict" class.squeezed={@chosen.squeeze is not none}>
       {verdict(@chosen, editor.fitted.corners.size)}

@@ -9,6 +9,7 @@ import ../state/screen
 import ./border_panel { Warning }
 import ./guides { Guides }
 import ./handles { Handles }
+import ./pin_guides { PinGuides }
 import ./shape { Shape }
 import ./stage_bar { StageBar }
 
@@ -37,7 +38,10 @@ pub view Stage() {
       <Grid/>
       <g id="plane" transform="translate({@place.x} {@place.y}) scale({@place.scale})">
         <Shape drawing={editor.finished}/>
-        if screen.shows_handles { <Guides/> }
+        if screen.shows_handles {
+          <Guides/>
+          <PinGuides/>
+        }
       </g>
       if screen.shows_handles { <Handles/> }
     </svg>
