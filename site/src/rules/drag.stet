@@ -4,6 +4,7 @@ import ./grips { Grip, Pull, leverage, radius_at, radius_handle }
 import ./outline { fit }
 import ./point { Point }
 import ./ring { after }
+import ./shape_box { Extent }
 
 // A vertex lines up with another that's within this many of the screen's pixels.
 const magnet_reach = 6.0
@@ -19,7 +20,7 @@ pub fn Drag.apply(self, edit design: Design, pointer: Point, snap: Snap) {
   // Only a radius handle changes a request, and then it changes nothing else.
   claim every i, vertex in old design.vertices {
     match @grip {
-      :vertex(_) | :edge(_) => design.vertices[i].radius == vertex.radius
+      :vertex(_) | :edge(_) | :resize => design.vertices[i].radius == vertex.radius
       :radius(index) =>
         design.vertices[i].spot == vertex.spot and (i == index or design.vertices[i] == vertex)
       :midpoint(edge) => fails or design.vertices[if i <= edge { i } else { i + 1 }] == vertex
@@ -31,6 +32,7 @@ pub fn Drag.apply(self, edit design: Design, pointer: Point, snap: Snap) {
     :vertex(index) => @move_vertex(edit design, index, travel, snap)
     :radius(index) => @pull_radius(edit design, index, travel, snap)
     :edge(edge) => @push_edge(edit design, edge, travel, snap)
+    :resize => design.resize(dragged_size(design.box().size(), travel))
     :midpoint(edge) => {
       design.split_edge(edge)
       @move_vertex(edit design, edge + 1, travel, snap)
@@ -77,4 +79,17 @@ fn Drag.push_edge(self, edit design: Design, edge: Int, travel: Point, snap: Sna
   across = points[edge].direction_to(points[far]).turned_right()
   shift = Spot.near(across * travel.dot(across), step: @step(snap)).point()
   for index in [edge, far] { design.move(index, Spot.near(points[index] + shift)) }
+}
+
+fn dragged_size(size: Extent, travel: Point) -> Extent {
+  Extent {
+    width: dragged_length(size.width, travel.x),
+    height: dragged_length(size.height, travel.y),
+  }
+}
+
+// A length of 0 can't be changed, and mustn't hold up the other.
+fn dragged_length(length: Pixels, travel: F64) -> Pixels {
+  if length == 0 { return 0 }
+  Pixels((F64(length) + travel).round().to_int() else panic("the pointer isn't anywhere"))
 }

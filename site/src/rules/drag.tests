@@ -1,5 +1,5 @@
 import ./design { Distance, Refusal }
-import ./samples { Scribble, card, scribble }
+import ./samples { Scribble, card, scribble, shape }
 
 fn dragged(grip: Grip, travel: Point, snap: Snap = :to_vertices) -> Design {
   var design = card([30, 12.34, 0, 0])
@@ -51,4 +51,14 @@ test "an edge moves squarely, with both of its ends" {
 test "a midpoint becomes a new corner" {
   expect dragged(:midpoint(0), Point(0, -40)).points()[..3]
     == [Point(0, 0), Point(100, -40), Point(200, 0)]
+}
+
+test "Resize gives whole pixels at any zoom, and leaves a length of 0 alone" {
+  drag = Drag { grip: :resize, pressed: Point(7, 7), scale: each(0.1, 50.0) }
+  var design = shape([(0, 0, 0), (200.25, 0, 0), (0, 100.25, 0)])
+  drag.apply(edit design, Point(17.3, -3.3), :free)
+  expect design.box().size() == Extent { width: 211, height: 90 }
+  var line = shape([(0, -9000, 0), (0, 0, 0), (0, 9000, 0)])
+  drag.apply(edit line, Point(57, 107), :free)
+  expect line.box().size() == Extent { width: 0, height: 18_100 }
 }

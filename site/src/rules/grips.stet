@@ -3,14 +3,18 @@
 import ./corner { Corner }
 import ./outline { Outline }
 import ./piece { Piece }
-import ./point { Point }
+import ./point { Bounds, Point }
 
 // These are in the screen's pixels.
 const handle_gap = 20.0
 const longest_overshoot = 70.0
 const shortest_splittable_edge = 64.0
 
-pub type Grip = vertex(Int) | radius(Int) | midpoint(Int) | edge(Int)
+// Resize is this far right of the box and below it, which is past a corner's name.
+const resize_gap = 30.0
+pub const resize_reach = 10.0
+
+pub type Grip = vertex(Int) | radius(Int) | midpoint(Int) | edge(Int) | resize
 pub data Handle { key grip: Grip, point: Point }
 
 // A radius handle that's being held, and its `leverage` when it was pressed.
@@ -37,7 +41,12 @@ pub fn handles(outline: Outline, scale: F64, pull: Pull? = none) -> List<Handle>
     found.push(Handle { grip: :radius(index), point })
   }
 
+  found.push(Handle { grip: :resize, point: resize_handle(outline, scale) })
   found
+}
+
+pub fn resize_handle(outline: Outline, scale: F64) -> Point {
+  Bounds.around(outline.corners.map(corner => corner.vertex)).high + resize_gap / scale
 }
 
 pub fn radius_handle(corner: Corner, scale: F64) -> Point {

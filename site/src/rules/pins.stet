@@ -2,8 +2,8 @@
 import json { Json }
 
 pub table Axis | label: Str | length_name: Str {
-  across       | "Across" | "width"
-  down         | "Down" | "height"
+  across       | "Across"   | "width"
+  down         | "Down"     | "height"
 }
 
 // `start` and `end` are the box's two sides along an axis.
@@ -18,9 +18,13 @@ pub Pin is Json
 
 pub data Pins is Json { across: Pin = :scale, down: Pin = :scale }
 
-pub fn Pin.label(self, axis: Axis) -> Str { if axis == :across { @across } else { @down } }
+pub fn Pin.label(self, axis: Axis) -> Str {
+  if axis == :across { @across } else { @down }
+}
 
-pub fn Pins.along(self, axis: Axis) -> Pin { if axis == :across { @across } else { @down } }
+pub fn Pins.along(self, axis: Axis) -> Pin {
+  if axis == :across { @across } else { @down }
+}
 
 pub fn Pins.with_pin(self, axis: Axis, pin: Pin) -> Pins {
   if axis == :across { Pins { ..self, across: pin } } else { Pins { ..self, down: pin } }

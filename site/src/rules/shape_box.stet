@@ -47,7 +47,9 @@ pub fn ShapeBox.pins_at(self, spot: Spot, own: Pins) -> Pins {
   }
 }
 
-pub fn Extent.along(self, axis: Axis) -> Pixels { if axis == :across { @width } else { @height } }
+pub fn Extent.along(self, axis: Axis) -> Pixels {
+  if axis == :across { @width } else { @height }
+}
 
 pub fn Extent.with_length(self, axis: Axis, length: Pixels) -> Extent {
   if axis == :across { Extent { ..self, width: length } } else { Extent { ..self, height: length } }

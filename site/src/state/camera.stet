@@ -9,7 +9,11 @@ const min_scale = 0.01
 const max_scale = 200.0
 
 // A framed shape stays clear of the warning above it and the buttons below.
-const bar_height = 64.0
+const warning_height = 64.0
+const bar_gap = 8.0
+
+// Resize is right of the shape and below it, and needs this much room.
+const resize_room = 46.0
 
 // How many of the screen's pixels a key pans by.
 const pan_step = 80.0
@@ -70,9 +74,18 @@ pub fn frame_shape() {
   size = stage_size() else return
   bounds = Bounds.around(editor.current.points())
   margin = min(size.x, size.y) * 0.12
-  room = size - Point(margin, max(margin, bar_height)) * 2.0
+
+  // The bar is taller on a touch screen, and where its hint wraps.
+  bar = page.rect(".stage-bar")?.height else 0.0
+  side = max(margin, resize_room)
+  space = Bounds {
+    low: Point(side, max(margin, warning_height)),
+    high: size - Point(side, max(margin, bar + bar_gap + resize_room)),
+  }
+
+  room = space.extent()
   scale = min(room.x / bounds.extent().x, room.y / bounds.extent().y).clamp(min_scale, max_scale)
-  origin = size / 2.0 - bounds.middle() * scale
+  origin = space.middle() - bounds.middle() * scale
   @placement = Placement { x: origin.x, y: origin.y, scale }
   @is_steered = false
 }

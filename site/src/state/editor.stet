@@ -52,7 +52,7 @@ pub fn grab(drag: Drag) {
   abandon()
   match drag.grip {
     :vertex(index) | :radius(index) => select(index)
-    :edge(_) => {}
+    :edge(_) | :resize => {}
     :midpoint(edge) => {
       @draft = changed(it => it.split_edge(edge)) else return
       select(edge + 1)
@@ -66,7 +66,7 @@ pub fn drag_to(pointer: Point, snap: Snap) {
   drag = @held else return
   var next = @kept
 
-  // A vertex that's dragged onto its neighbor just waits where it last was.
+  // A vertex that's dragged onto its neighbor, or a size that's refused, waits where it last was.
   drag.apply(edit next, pointer, snap) catch _ { return }
   @draft = next
 }

@@ -37,5 +37,10 @@ text {
 .midpoint circle { stroke-width: 1 }
 .midpoint path { stroke: var(--ink); stroke-width: 1.5; stroke-linecap: round }
 
+.resize { transition: scale 100ms }
+.active .resize { scale: 1.2 }
+.plate { fill: var(--pin) }
+.arrow { fill: none; stroke: var(--paper); stroke-width: 1.75; stroke-linecap: round; stroke-linejoin: round }
+
 .trouble circle { fill: var(--flaw) }
 .trouble path { stroke: var(--paper); stroke-width: 2; stroke-linecap: round }

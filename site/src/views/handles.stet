@@ -1,7 +1,7 @@
 // The handles, labels and marks, in the screen's coordinates so that zooming doesn't resize them.
 import page
 import ../rules/corner { Corner }
-import ../rules/grips { Handle, handles }
+import ../rules/grips { Handle, handles, resize_handle, resize_reach }
 import ../rules/labels { Clutter, Label, Sight, Wish, arrange, name_box }
 import ../rules/point { Bounds, Point }
 import ../rules/words { corner_name, short }
@@ -21,7 +21,9 @@ live radius_labels = arrange(wishes(), editor.selected, clutter())
 
 // This draws nothing. It's a view so that each element can have a task of its own.
 view Watcher(selector: Str) {
-  task watch { await page.watch_rect(selector, _ => @sight = camera.measure_sight() else @sight) }
+  task watch {
+    await page.watch_rect(selector, _ => @sight = camera.measure_sight() else @sight)
+  }
 }
 
 fn wishes() -> List<Wish> {
@@ -43,9 +45,13 @@ fn wishes() -> List<Wish> {
 fn clutter() -> Clutter {
   corners = editor.fitted.corners
   points = @all_handles.map(handle => handle.point) + editor.trouble_spots
+
+  // Resize is larger than a mark, so a label keeps off it as it does off a name.
+  resize = camera.on_screen(resize_handle(editor.fitted, camera.placement.scale))
   Clutter {
     sight: @sight,
-    names: List.filled_by(corners.size, index => box_of_name(index, corners[index])),
+    names: List.filled_by(corners.size, index => box_of_name(index, corners[index]))
+      + [Bounds.about(resize, Point(resize_reach, resize_reach))],
     marks: points.map(point => camera.on_screen(point)),
   }
 }
@@ -71,8 +77,16 @@ view HandleMark(handle: Handle) {
     match handle.grip {
       :vertex(index) => <VertexMark index={index}/>
       :radius(index) => <RadiusMark index={index}/>
+      :resize => <ResizeMark/>
       else => <g class="midpoint"><circle r="7"/><path d="M-3 0 H3 M0 -3 V3"/></g>
     }
+  </g>
+}
+
+view ResizeMark() {
+  <g class="resize" role="img" aria-label="Resize">
+    <path class="plate" d="M-10 -10 H0 L10 0 V10 H0 L-10 0 Z"/>
+    <path class="arrow" d="M-6 -1 V-6 H-1 M6 1 V6 H1 M-6 -6 L6 6"/>
   </g>
 }
 

@@ -67,12 +67,14 @@ fn check_readable(tab: BrowserTab) {
   (frame, covers) = (tab.bounding_box(stage), boxes(tab, css(".hint, .tools, .flag")))
   (texts, handles) = (boxes(tab, css("#stage text")), boxes(tab, css(".radius circle")))
   (chosen, handle) = (tab.bounding_box(selected_label), tab.bounding_box(selected_handle))
+  resize = tab.bounding_box(css(".resize"))
   is_in_sight = handle.overlaps(frame) and not covers.any(cover => is_inside(handle, cover))
   in_the_way = covers.filter(cover => is_in_sight and gap_between(handle, cover) < 40.0)
   expect gap_between(chosen, handle) <= 10.0
     or in_the_way.any(cover => gap_between(chosen, handle) <= cover.height + 20.0)
   for label in boxes(tab, radius_labels) {
     expect texts.count(text => text.overlaps(label)) == 1
+    expect label == chosen or not label.overlaps(resize)
     if label == chosen and not is_in_sight { continue }
     expect is_inside(label, frame) and not covers.any(cover => cover.overlaps(label))
     expect label == chosen or handles.any(it => 0.0 <= gap_between(label, it) <= 10.0)

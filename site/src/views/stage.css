@@ -16,6 +16,7 @@
 
 .on-grip { cursor: grab }
 .dragging { cursor: grabbing }
+.resizing { cursor: nwse-resize }
 
 .dot { fill: var(--paper-dot) }
 

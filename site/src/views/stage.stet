@@ -24,6 +24,7 @@ pub view Stage() {
       tabindex="0"
       class.on-grip={pointer.hovered is not none}
       class.dragging={editor.held is not none}
+      class.resizing={(editor.held?.grip else pointer.hovered) == :resize}
       on.mount={element.on_pointerdown(_ => leave_field(), capture: true)}
       on.pointerdown={pointer.press(event)}
       on.pointermove={pointer.move(event)}

@@ -1,7 +1,9 @@
-import test_tabs { css, open_tab, role }
+import test_tabs { BrowserTab, css, open_blank_tab, open_tab, role }
 import ../driver {
-  centers, drag, enter, first_radii, hold, on_screen, path, placement, point, radii, stage,
+  centers, corners, drag, enter, first_radii, hold, on_screen, path, placement, point, radii, size,
+  stage, swipe,
 }
+import ../rules/presets
 
 with test_tabs
 
@@ -114,4 +116,96 @@ test "scrolling pans" {
   for index, wanted in [before[0], before[1] - 50.0, before[2]] {
     expect placement(tab)[index].is_near(wanted, 1e-9)
   }
+}
+
+const resize = css("[aria-label=Resize]")
+
+// The two ends of a drag of Resize.
+fn resize_by(tab: BrowserTab, x: F64, y: F64) -> ((F64, F64), (F64, F64)) {
+  from = centers(tab, ".resize")[0]
+  (from, (from.0 + x, from.1 + y))
+}
+
+test "a drag of Resize shows the size and the shape as it goes, and is one step of Undo" {
+  tab = open_tab("/")
+  tab.click("Card")
+  (before, fitted) = (corners(tab), radii(tab))
+  (from, to) = resize_by(tab, 320, -130)
+  hold(tab, from, (from.0 - 240.0, from.1))
+  expect tab.texts(css(".hint")) == ["240 × 330 px"] and size(tab) == [240, 330]
+  expect tab.texts(css(".verdict")) == ["Edge A–B only leaves room for 14.12 px."]
+  point(tab, to.0, to.1)
+  tab.pointer_up()
+  expect corners(tab) == [
+    (0, 0), (320, 0), (320, 60), (480, 60), (480, 0), (800, 0), (800, 120), (720, 200), (0, 200),
+  ]
+  tab.click("Show the whole shape")
+  expect radii(tab) == fitted
+  tab.click("Undo")
+  expect corners(tab) == before
+}
+
+test "it waits at the last size that was allowed, and Escape takes it back" {
+  tab = open_tab("/")
+  (from, to) = resize_by(tab, -200, -40)
+  hold(tab, from, to)
+  for (x, y) in [(-270.0, -60.0), (-500.0, 0.0), (0.0, -350.0)] {
+    point(tab, from.0 + x, from.1 + y)
+    expect size(tab) == [280, 300]
+  }
+
+  is_canceled = each(true, false)
+  if is_canceled { tab.press("escape") }
+  tab.pointer_up()
+  expect size(tab) == if is_canceled { [480.0, 340.0] } else { [280.0, 300.0] }
+  expect tab.is_disabled("Undo") == is_canceled and tab.count(role(:alert)) == 0
+}
+
+fn check_resize_in_sight(tab: BrowserTab) {
+  (handle, frame) = (tab.bounding_box(resize), tab.bounding_box(stage))
+  expect handle.x + handle.width <= frame.x + frame.width
+  expect handle.y + handle.height <= frame.y + frame.height
+  for other in tab.bounding_boxes(css(".hint, .tools, .vertex rect, .vertex text")) {
+    expect not handle.overlaps(other)
+  }
+}
+
+test "Resize is in sight and clear of all else, for each starter and for a tall card" {
+  set_time_limit(120s)
+  (width, height) = each((1280, 800), (900, 380), (390, 800), (320, 568))
+  tab = open_blank_tab()
+  tab.add_touch_screen()
+  tab.visit("/")
+  tab.resize(width, height)
+  for preset in presets.all {
+    tab.click(preset.name)
+    check_resize_in_sight(tab)
+  }
+
+  tab.click("Card")
+  enter(tab, "Shape height", "2000")
+  check_resize_in_sight(tab)
+}
+
+test "on a phone, a bubble is resized by its fields and by a finger" {
+  tab = open_blank_tab()
+  tab.add_touch_screen()
+  tab.visit("/")
+  tab.resize(390, 800)
+  tab.click("Bubble")
+  enter(tab, "Shape width", "300")
+  enter(tab, "Shape height", "200")
+  expect corners(tab)
+    == [(0, 0), (300, 0), (300, 110), (220, 110), (100, 200), (120, 110), (0, 110)]
+  for name in ["A", "B", "C", "G"] {
+    driver.select(tab, name)
+    expect tab.texts(driver.selected_label) == ["55 of 90"]
+  }
+
+  expect not tab.overflows_horizontally(css("html"))
+  expect tab.bounding_boxes(css(".panel input, .panel select")).all(it => it.x + it.width <= 390.0)
+  check_resize_in_sight(tab)
+  (from, to) = resize_by(tab, 100, 60)
+  swipe(tab, from, to)
+  expect size(tab) == [400, 260]
 }

@@ -14,6 +14,8 @@
   color: var(--muted-foreground);
 }
 
+.hint strong { color: var(--pin); font-size: 1rem; font-variant-numeric: tabular-nums }
+
 .tools {
   display: flex;
   padding: 0.125rem;
