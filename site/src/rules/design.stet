@@ -3,9 +3,11 @@
 import json { Json }
 import ./pins { Axis, Pin, Pins }
 import ./point { Point }
-import ./resizing { resized }
+import ./resizing { is_stretched, resized }
 import ./ring { after, before }
 import ./shape_box { Extent, ShapeBox }
+
+part design_proof
 
 // Every two pieces of an outline are compared at each step of a drag, so there has to be a limit.
 pub const max_corners = 100
@@ -64,6 +66,7 @@ fn follows_from(start: [Spot], pins: [Pins], spots: [Spot]) -> Bool {
 pub fn Design.new(take vertices: List<Vertex>, border: Distance) -> Design {
   claim succeeds == (3 <= vertices.size <= 100 and has_no_empty_edge(vertices))
   claim if succeeds { result.vertices == vertices and result.border == border }
+  claim if succeeds { result.resized_from is none }
 
   if vertices.size < 3 { fail Refusal.too_few }
   if vertices.size > max_corners { fail Refusal.too_many }
@@ -79,6 +82,9 @@ pub fn Design.move(edit self, index: Int, spot: Spot) {
   claim every i, vertex in old @vertices { i == index or @vertices[i] == vertex }
   claim @border == old @border
   claim if fails { self == old self } else { @vertices[index].spot == spot }
+
+  claim @pins() == old @pins()
+  claim if @spots() == old @spots() { self == old self } else { @resized_from is none }
 
   // Only a neighbor's spot is refused.
   claim fails
@@ -103,18 +109,22 @@ pub fn Design.set_radius(edit self, index: Int, radius: Distance) {
     @vertices[i] == if i == index { Vertex { ..vertex, radius } } else { vertex }
   }
 
+  claim @starting_spots() == old @starting_spots()
+
   @vertices[index].radius = radius
 }
 
 pub fn Design.set_every_radius(edit self, radius: Distance) {
   claim @vertices.size == old @vertices.size and @border == old @border
   claim every i, vertex in old @vertices { @vertices[i] == Vertex { ..vertex, radius } }
+  claim @starting_spots() == old @starting_spots()
 
   for index in 0..@vertices.size { @set_radius(index, radius) }
 }
 
 pub fn Design.set_border(edit self, border: Distance) {
   claim @vertices == old @vertices and @border == border
+  claim @starting_spots() == old @starting_spots()
 
   @border = border
 }
@@ -122,16 +132,46 @@ pub fn Design.set_border(edit self, border: Distance) {
 pub fn Design.set_pin(edit self, index: Int, axis: Axis, pin: Pin) {
   require 0 <= index < @vertices.size
 
+  // It moves nothing, and only counts as reshaping if the pin is another one.
+  claim @vertices.size == old @vertices.size and @border == old @border
+  claim every i, vertex in old @vertices {
+    pins = if i == index { vertex.pins.with_pin(axis, pin) } else { vertex.pins }
+    @vertices[i] == Vertex { ..vertex, pins }
+  }
+
+  claim if @vertices == old @vertices { self == old self } else { @resized_from is none }
+
   if pin == @vertices[index].pins.along(axis) { return }
   @resized_from = none
   @vertices[index].pins = @vertices[index].pins.with_pin(axis, pin)
 }
 
 pub fn Design.resize(edit self, size: Extent) {
+  claim if fails { self == old self }
+  claim if resized(old @starting_spots(), old @pins(), size) returns wanted {
+    succeeds and @spots() == wanted
+  } else {
+    fails
+  }
+
+  claim if succeeds { is_stretched(old @box(), @box(), size) }
+
+  // Nothing changes but where the corners are.
+  claim @vertices.size == old @vertices.size and @border == old @border
+  claim every i, vertex in old @vertices {
+    @vertices[i].radius == vertex.radius and @vertices[i].pins == vertex.pins
+  }
+
+  claim @starting_spots() == old @starting_spots()
+
   start = @starting_spots()
+  proof keeps_top_left(self)
   spots = resized(start, @pins(), size)
+  vertices = List.filled_by(spots.size, i => Vertex { ..@vertices[i], spot: spots[i] })
+  prove vertices.map(it => it.spot) == spots and vertices.map(it => it.pins) == @pins()
+  prove ShapeBox.around(spots).size() == size
   self = Design {
-    vertices: List.filled_by(spots.size, i => Vertex { ..@vertices[i], spot: spots[i] }),
+    vertices,
     border: @border,
     resized_from: if spots == start { none } else { start },
   }
@@ -145,6 +185,7 @@ pub fn Design.split_edge(edit self, edge: Int) {
   claim @border == old @border
   claim if fails { self == old self } else { @vertices.size == old @vertices.size + 1 }
   claim if succeeds { @vertices[edge + 1].radius == @vertices[edge].radius }
+  claim if succeeds { @resized_from is none }
   claim if succeeds {
     every i, vertex in old @vertices {
       @vertices[if i <= edge { i } else { i + 1 }] == vertex
@@ -169,6 +210,8 @@ pub fn Design.remove(edit self, index: Int) {
   claim if succeeds {
     @vertices == (old @vertices)[..index] + (old @vertices)[index + 1..]
   }
+
+  claim if succeeds { @resized_from is none }
 
   // It's only refused for a triangle, or if the two neighbors are on one spot.
   claim fails

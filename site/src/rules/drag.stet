@@ -27,6 +27,9 @@ pub fn Drag.apply(self, edit design: Design, pointer: Point, snap: Snap) {
     }
   }
 
+  // Resize and the radius handles don't reshape.
+  claim if @grip is :resize | :radius(_) { design.starting_spots() == old design.starting_spots() }
+
   travel = pointer - @pressed
   match @grip {
     :vertex(index) => @move_vertex(edit design, index, travel, snap)

@@ -10,14 +10,30 @@ pub data Extent { width: Pixels, height: Pixels }
 pub fn ShapeBox.around(spots: [Spot]) -> ShapeBox {
   require not spots.is_empty()
 
+  claim is_box_of(result, spots)
+
   ShapeBox {
     across: Span.around(spots.map(spot => spot.x)),
     down: Span.around(spots.map(spot => spot.y)),
   }
 }
 
+// Every corner is inside it, and each of its sides has one.
+pub spec fn is_box_of(box: ShapeBox, spots: [Spot]) -> Bool {
+  (every spot in spots {
+    box.across.low <= spot.x <= box.across.high and box.down.low <= spot.y <= box.down.high
+  })
+    and (any spot in spots { spot.x == box.across.low })
+    and (any spot in spots { spot.x == box.across.high })
+    and (any spot in spots { spot.y == box.down.low })
+    and (any spot in spots { spot.y == box.down.high })
+}
+
 fn Span.around(places: [Coordinate]) -> Span {
   require not places.is_empty()
+
+  claim every place in places { result.low <= place <= result.high }
+  claim places.has(result.low) and places.has(result.high)
 
   var low = places[0], high = places[0]
   for place in places { (low, high) = (min(low, place), max(high, place)) }
