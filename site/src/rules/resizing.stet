@@ -94,6 +94,20 @@ pub fn resized(start: [Spot], pins: [Pins], size: Extent) -> List<Spot> {
 
   spots = List.filled_by(start.size, i => landings[i].spot())
   prove every i, it in landings { spots[i].x.units == it.x and spots[i].y.units == it.y }
+
+  // The corners that were on the old box's sides are on the new one's.
+  spec (left, top) = (box.across.low, box.down.low)
+  prove every i, spot in start {
+    (if spot.x == left { spots[i].x == left })
+      and (if spot.y == top { spots[i].y == top })
+      and (if spot.x == box.across.high { spots[i].x - left == size.width })
+      and (if spot.y == box.down.high { spots[i].y - top == size.height })
+  }
+
+  prove every spot in spots {
+    0 <= spot.x - left <= size.width and 0 <= spot.y - top <= size.height
+  }
+
   spots
 }
 
