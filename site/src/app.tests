@@ -137,6 +137,8 @@ test "a seal with the most corners allowed can be edited and exported" {
   tab.click("Same radius for all")
   enter(tab, "Width", "5")
   for key in ["left", "up", "right", "down"] { tab.press_in(stage, key) }
+  for text in ["9000", "440", "800"] { enter(tab, "Shape width", text) }
+  expect driver.size(tab)[0] == 800
   expect tab.count(css(".radius")) == 100 and radii(tab).size == 1
   tab.click("Export")
   expect tab.texts(css("dialog dd"))[1..].all(text => text.ends_with(" 100 arcs"))

@@ -1,5 +1,5 @@
 import test_tabs { css, open_blank_tab, open_tab, role }
-import ../driver { drag, enter, first_radii, hold, point, radii }
+import ../driver { centers, corners, drag, enter, first_radii, hold, point, radii, size }
 
 with test_tabs
 
@@ -114,4 +114,31 @@ test "each control does the same in the middle of a drag as it does just after i
 
     expect outcomes[0] == outcomes[1]
   }
+}
+
+test "a pin or a size that's chosen during a drag of Resize ends it where it is" {
+  tab = open_tab("/")
+  from = centers(tab, ".resize")[0]
+  hold(tab, from, (from.0 - 80.0, from.1 - 40.0))
+  is_pin = each(true, false)
+  if is_pin { tab.type("Pin down", "Middle") } else { enter(tab, "Shape height", "250") }
+  point(tab, from.0, from.1)
+  tab.pointer_up()
+  tab.reload()
+  expect size(tab) == [400.0, if is_pin { 300.0 } else { 250.0 }]
+}
+
+test "a resize can be redone, and a drag that ends where it began isn't reshaping" {
+  tab = open_tab("/")
+  tab.click("Star")
+  start = corners(tab)
+  enter(tab, "Shape height", "7")
+  enter(tab, "Shape height", "190")
+  for button in ["Undo", "Redo"] { tab.click(button) }
+  tab.click("Show the whole shape")
+  hold(tab, (240, -30), (280, -60))
+  point(tab, 240, -30)
+  tab.pointer_up()
+  enter(tab, "Shape height", "380")
+  expect corners(tab) == start
 }

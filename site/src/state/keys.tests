@@ -61,7 +61,7 @@ test "dragging still lands where it should after a zoom, and 0 shows it all agai
 test "the help lists the keys, which do nothing behind it" {
   tab = open_tab("/")
   tab.click("Help")
-  expect tab.is_visible("Larger radius")
+  expect tab.is_visible("Larger radius") and tab.is_visible("Size and pins")
   tab.press("delete")
   tab.press("escape")
   expect tab.count(role(:dialog)) == 0 and radii(tab) == first_radii

@@ -21,6 +21,21 @@ pub view HelpDialog(on.close) {
           "drawing, the arrow keys move the selected corner by 1, or by 10 with Shift. With "
           "Ctrl or ⌘, they pan."
         </p>
+        <h2>"Size and pins"</h2>
+        <p>
+          "Type a shape width or height, or drag Resize at the bottom right of the shape's box. "
+          "The radii and the border stay as you asked."
+        </p>
+        <p>
+          "Each corner has a pin across and a pin down, which are drawn in teal. Left, Right, Top "
+          "and Bottom keep its distance from that side of the box. Center and Middle keep its "
+          "distance from the middle, and Scale keeps its proportion. A corner that's on a side is "
+          "held by that side until it leaves."
+        </p>
+        <p>
+          "Going back to a size gives the same corners, unless you've reshaped it since by moving, "
+          "adding or removing a corner, or by changing a pin."
+        </p>
       </div>
       <div>
         <h2>"Keys"</h2>
