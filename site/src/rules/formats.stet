@@ -1,9 +1,9 @@
 // The files that a drawing can be exported as. Each is moved so that it just touches both axes.
+import ./decimals { Decimals, length_text }
 import ./drawing { Drawing }
-import ./path_data { closed_path }
-import ./piece { Piece }
-import ./point { Bounds }
-import ./rounding { bulge_text, length_text }
+import ./path_data { path_text }
+import ./point { Point }
+import ./rounding { Grid, Segment, bulge_text }
 
 pub table Format | label: Str | hint: Str {
   svg            | "SVG"      | "Each outline is a path of its own, for a design tool or a web page."
@@ -13,51 +13,68 @@ pub table Format | label: Str | hint: Str {
 
 pub fn Format.file_name(self) -> Text { "shape.{@name}" }
 
-pub fn Format.write(self, drawing: Drawing) -> Text {
-  lines = match self {
-    :svg => svg_lines(drawing)
-    :css => css_lines(drawing)
-    :dxf => dxf_lines(drawing)
+// What one file has in it.
+pub type Export {
+  format: Format,
+  grid: Grid,
+  extent: Point,
+  outer: List<Segment>,
+  inner: List<Segment>?,
+}
+
+pub fn Export.new(drawing: Drawing, format: Format, decimals: Decimals) -> Export {
+  grid = Grid(if format == :dxf { :polyline } else { :path }, drawing.bounds, decimals)
+  Export {
+    format,
+    grid,
+    extent: drawing.bounds.extent(),
+    outer: grid.segments(drawing.outer),
+    inner: drawing.inner.map(path => grid.segments(path.pieces)),
+  }
+}
+
+pub fn Export.text(self) -> Text {
+  lines = match @format {
+    :svg => @svg_lines()
+    :css => @css_lines()
+    :dxf => @dxf_lines()
   }
 
   lines.join("\n") + "\n"
 }
 
-fn width_and_height(drawing: Drawing) -> (Text, Text) {
-  extent = drawing.bounds.extent()
-  (length_text(extent.x), length_text(extent.y))
+fn Export.width_and_height(self) -> (Text, Text) {
+  (length_text(@extent.x, @grid.decimals), length_text(@extent.y, @grid.decimals))
 }
 
-fn svg_lines(drawing: Drawing) -> List<Text> {
-  (width, height) = width_and_height(drawing)
+fn Export.svg_lines(self) -> List<Text> {
+  (width, height) = @width_and_height()
   var lines: List<Text> = [
     """
       <svg xmlns="http://www.w3.org/2000/svg" width="{width}" height="{height}" viewBox="0 0 {width} {height}">
-        <path id="outline" fill="currentColor" d="{closed_path(drawing.outer, drawing.bounds.low)}"/>
+        <path id="outline" fill="currentColor" d="{path_text(@outer, @grid)}"/>
       """,
   ]
-  if drawing.inner is some(inner) {
-    lines.push(
-      "  <path id=\"inset\" fill=\"white\" d=\"{closed_path(inner.pieces, drawing.bounds.low)}\"/>"
-    )
+  if @inner is some(inner) {
+    lines.push("  <path id=\"inset\" fill=\"white\" d=\"{path_text(inner, @grid)}\"/>")
   }
 
   lines.push("</svg>")
   lines
 }
 
-fn css_lines(drawing: Drawing) -> List<Text> {
-  (width, height) = width_and_height(drawing)
+fn Export.css_lines(self) -> List<Text> {
+  (width, height) = @width_and_height()
   outer = """
     .shape \{
       position: relative;
       width: {width}px;
       height: {height}px;
       background: currentColor;
-      clip-path: path("{closed_path(drawing.outer, drawing.bounds.low)}");
+      clip-path: path("{path_text(@outer, @grid)}");
     }
     """
-  inner = drawing.inner else return [outer]
+  inner = @inner else return [outer]
   inset = """
     .shape::before \{
       content: "";
@@ -65,27 +82,25 @@ fn css_lines(drawing: Drawing) -> List<Text> {
       inset: 0;
       z-index: -1;
       background: white;
-      clip-path: path("{closed_path(inner.pieces, drawing.bounds.low)}");
+      clip-path: path("{path_text(inner, @grid)}");
     }
     """
   [outer, "", inset]
 }
 
 // DXF is a list of pairs, with a numeric code on one line and its value on the next. This is R12.
-fn dxf_lines(drawing: Drawing) -> List<Text> {
+fn Export.dxf_lines(self) -> List<Text> {
   var lines: List<Text> = ["0\nSECTION", "2\nENTITIES"]
-  lines += polyline("OUTLINE", drawing.outer, drawing.bounds)
-  if drawing.inner is some(inner) { lines += polyline("INSET", inner.pieces, drawing.bounds) }
+  lines += polyline("OUTLINE", @outer, @grid)
+  if @inner is some(inner) { lines += polyline("INSET", inner, @grid) }
   lines + ["0\nENDSEC", "0\nEOF"]
 }
 
-// In DXF, y grows upward.
-fn polyline(layer: Str, pieces: [Piece], bounds: Bounds) -> List<Text> {
+fn polyline(layer: Str, segments: [Segment], grid: Grid) -> List<Text> {
   var lines: List<Text> = ["0\nPOLYLINE", "8\n{layer}", "66\n1", "70\n1"]
-  for piece in pieces {
-    x = length_text(piece.start().x - bounds.low.x)
-    y = length_text(bounds.high.y - piece.start().y)
-    lines += ["0\nVERTEX", "8\n{layer}", "10\n{x}", "20\n{y}", "42\n{bulge_text(piece)}"]
+  for segment in segments {
+    (x, y) = grid.coordinates(segment.from)
+    lines += ["0\nVERTEX", "8\n{layer}", "10\n{x}", "20\n{y}", "42\n{bulge_text(segment.piece)}"]
   }
 
   lines + ["0\nSEQEND", "8\n{layer}"]

@@ -3,12 +3,13 @@ import ./design { Design, Distance, Pixels, Vertex }
 import ./inset { inset_of, narrow_to_fit }
 import ./measure { chords }
 import ./outline { fit }
-import ./point { Point }
+import ./piece { Piece }
+import ./point { Bounds, Point }
 import ./readers { Stroke, read_back }
 import ./samples { Scribble, card, island, scribble, shape }
 
-fn written(format: Format, design: Design) -> Text {
-  format.write(Drawing(fit(design), inset_of(fit(design), design.border)))
+fn written(format: Format, design: Design, decimals: Decimals = 3) -> Text {
+  Export(Drawing(fit(design), inset_of(fit(design), design.border)), format, decimals).text()
 }
 
 // An L that's away from the origin, with one outward arc and one inward.
@@ -107,7 +108,7 @@ fn check_exports(design: Design) {
   expect box.low.distance_to(sampled.low) < slack and box.high.distance_to(sampled.high) < slack
 
   for format in Format.all {
-    picture = read_back(format, format.write(drawing))
+    picture = read_back(format, Export(drawing, format, 3).text())
     origin = if format == :dxf { Point(box.low.x, box.high.y) } else { box.low }
     if picture.size is some(size) { expect size.distance_to(box.high - box.low) < 0.001 }
     check_strokes(format, picture.outer, outline.pieces(), origin)
@@ -193,4 +194,55 @@ test "nor does the widest border that an island has room for" (seed: u32) {
   var design = island(seed) else return
   design.set_border(120)
   check_exports(narrowed(design))
+}
+
+fn rectangle(width: Distance, height: Distance, radius: Distance, border: Distance) -> Design {
+  shape([(0, 0, radius), (width, 0, radius), (width, height, radius), (0, height, radius)], border)
+}
+
+// Each vertex of the outline is its x, its y and its bulge.
+fn dxf_outline(design: Design, decimals: Decimals) -> List<Text> {
+  (outline, _) = written(:dxf, design, decimals: decimals).cut_text("SEQEND")
+  vertices = outline.split_text("VERTEX\n").list()[1..].map(vertex => vertex.lines())
+  vertices.map(lines => "{lines[3]} {lines[5]} {lines[7]}")
+}
+
+test "halves go up in each format's own coordinates, and a bulge keeps its decimals" {
+  design = rectangle(100.4, 60.26, 12.5, 2.5)
+  text = written(each(Format.svg, Format.css), design, decimals: 0)
+  expect text.contains(
+    `"M0 13 A13 13 0 0 1 13 0 L88 0 A13 13 0 0 1 100 13 L100 48 A13 13 0 0 1 88 60 L13 60 `
+      + `A13 13 0 0 1 0 48 L0 13 Z"`
+  )
+  expect text.contains(
+    `"M3 13 A10 10 0 0 1 13 3 L88 3 A10 10 0 0 1 98 13 L98 48 A10 10 0 0 1 88 58 L13 58 `
+      + `A10 10 0 0 1 3 48 L3 13 Z"`
+  )
+  expect dxf_outline(design, 0) == [
+    "0 48 -0.41421356", "13 60 0", "88 60 -0.41421356", "100 48 0", "100 13 -0.41421356", "88 0 0",
+    "13 0 -0.41421356", "0 13 0",
+  ]
+}
+
+test "a line whose ends round to one spot is left out, and the arc after it keeps its bulge" {
+  design = rectangle(100, 40.3, 20, 5)
+  expect written(:svg, design, decimals: 0).contains(
+    `"M0 20 A20 20 0 0 1 20 0 L80 0 A20 20 0 0 1 100 20 A20 20 0 0 1 80 40 L20 40 `
+      + `A20 20 0 0 1 0 20 Z"`
+  )
+  expect dxf_outline(design, 0) == [
+    "0 20 -0.41421356", "20 40 0", "80 40 -0.41421356", "100 20 -0.41421356", "80 0 0",
+    "20 0 -0.41421356",
+  ]
+}
+
+test "an arc whose radius rounds to 0 is a line, unless its ends round to one spot" {
+  design = rectangle(100.6, 50, 0.4, 0)
+  expect written(:svg, design, decimals: 0)
+    .contains(`"M0 0 L100 0 L101 0 L101 50 L100 50 L0 50 L0 0 Z"`)
+  expect dxf_outline(design, 0) == ["0 50 0", "100 50 0", "101 50 0", "101 0 0", "100 0 0", "0 0 0"]
+}
+
+test "a shape that rounds to one spot is an empty path" {
+  expect written(:svg, rectangle(0.4, 0.4, 0.1, 0), decimals: 0).contains(` d=""`)
 }

@@ -1,28 +1,38 @@
 // Writes lines and arcs as the `d` of an SVG path.
+import ./decimals { most_decimals }
 import ./piece { Piece }
 import ./point { Point }
-import ./rounding { length_text, path_parts }
+import ./rounding { Grid, Segment, end_to_end }
+
+// The page's own pictures have the most decimals, whatever an export keeps.
+const plane = Grid { notation: :path, origin: Point(0, 0), decimals: most_decimals }
 
 // Coordinates are measured from `origin`.
 pub fn closed_path(pieces: [Piece], origin: Point = Point(0, 0)) -> Text {
-  first = pieces.first() else return ""
-  "M{pair(first.start() - origin)} {pieces.map(piece => commands(piece, origin)).join(" ")} Z"
+  path_text(end_to_end(pieces), Grid { ..plane, origin })
 }
 
 // For pieces that may not join up.
 pub fn loose_path(pieces: [Piece]) -> Text {
-  pieces.map(piece => "M{pair(piece.start())} {commands(piece, Point(0, 0))}").join(" ")
+  pieces.map(piece => commands(end_to_end([piece]), plane)).join(" ")
 }
 
-fn commands(piece: Piece, origin: Point) -> Text {
-  path_parts(piece).map(part => command(part, origin)).join(" ")
+pub fn path_text(segments: [Segment], grid: Grid) -> Text {
+  if segments.is_empty() { "" } else { "{commands(segments, grid)} Z" }
 }
 
-fn command(piece: Piece, origin: Point) -> Text {
-  end = pair(piece.end() - origin)
-  :arc(arc) = piece else return "L{end}"
-  radius = length_text(arc.radius.abs())
+fn commands(segments: [Segment], grid: Grid) -> Text {
+  "M{pair(segments[0].from, grid)} {segments.map(segment => command(segment, grid)).join(" ")}"
+}
+
+fn command(segment: Segment, grid: Grid) -> Text {
+  end = pair(segment.to, grid)
+  :arc(arc) = segment.piece else return "L{end}"
+  radius = grid.radius_text(arc)
   "A{radius} {radius} 0 0 {if arc.sweep > 0.0 { 1 } else { 0 }} {end}"
 }
 
-fn pair(point: Point) -> Text { "{length_text(point.x)} {length_text(point.y)}" }
+fn pair(point: Point, grid: Grid) -> Text {
+  (x, y) = grid.coordinates(point)
+  "{x} {y}"
+}

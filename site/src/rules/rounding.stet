@@ -1,8 +1,10 @@
 // How the exports round a path, and what another program draws from that. Sides that are a hair
 // apart can be rounded through each other.
 import ./crossings { self_crossings }
+import ./decimals { Decimals, length_text, most_decimals }
 import ./piece { Arc, Line, Piece }
 import ./point { Bounds, Point }
+import ./ring { after }
 import ./words { short }
 
 // SVG finds an arc's center from its ends, and near a half turn their rounding would move it a lot.
@@ -11,30 +13,110 @@ const widest_sweep = 3.0
 // Slivers that are too short to export are dropped, so a joint may be out by this much.
 pub const widest_gap = 0.01
 
-pub fn length_text(length: F64) -> Text { short(length, places: 3) }
+// SVG and CSS have paths. DXF has polylines, where y grows upward.
+pub type Notation = path | polyline
+
+// The spots that a file can name.
+pub data Grid { notation: Notation, origin: Point, decimals: Decimals }
+
+// One of a file's lines or arcs. Its ends are still exact, and in the design's own coordinates.
+pub data Segment { from: Point, to: Point, piece: Piece }
+
+// `bounds` are those of the whole export, which is moved so that it just touches both axes.
+pub fn Grid.new(notation: Notation, bounds: Bounds, decimals: Decimals) -> Grid {
+  origin = if notation == :path { bounds.low } else { Point(bounds.low.x, bounds.high.y) }
+  Grid { notation, origin, decimals }
+}
+
+pub fn Grid.coordinates(self, point: Point) -> (Text, Text) {
+  offset = point - @origin
+  (length_text(offset.x, @decimals), length_text(offset.y * @downward(), @decimals))
+}
+
+fn Grid.downward(self) -> F64 { if @notation == :path { 1.0 } else { -1.0 } }
+
+pub fn Grid.radius_text(self, arc: Arc) -> Text { length_text(arc.radius.abs(), @decimals) }
 
 // In DXF, a vertex's bulge is the tangent of a quarter of the counterclockwise turn after it.
 pub fn bulge_text(piece: Piece) -> Text { short((-piece.turn() / 4.0).tan(), places: 8) }
 
+// What a file has in place of a closed path.
+pub fn Grid.segments(self, path: [Piece]) -> List<Segment> {
+  if @decimals == most_decimals {
+    return if @notation == :path { end_to_end(path) } else { start_to_start(path) }
+  }
+
+  whole = start_to_start(path).map(segment => @straightened(segment))
+  whole
+    .filter(segment => @tells_apart(segment.from, segment.to))
+    .flat_map(segment => @parts(segment))
+    .filter(part => @tells_apart(part.from, part.to))
+}
+
+// Each joint is a single point here, so that a gap in it can't be rounded wider.
+fn start_to_start(path: [Piece]) -> List<Segment> {
+  starts = path.map(piece => piece.start())
+  List.filled_by(path.size, i => Segment {
+    from: starts[i],
+    to: starts[after(i, path.size)],
+    piece: path[i],
+  })
+}
+
+// The path needn't be closed.
+pub fn end_to_end(path: [Piece]) -> List<Segment> {
+  first = path.first() else return []
+  var segments = List<Segment>(), pen = first.start()
+  for piece in path.flat_map(path_parts) {
+    to = piece.end()
+    segments.push(Segment { from: pen, to, piece })
+    pen = to
+  }
+
+  segments
+}
+
 // What an SVG path has in place of the piece.
-pub fn path_parts(piece: Piece) -> List<Piece> {
+fn path_parts(piece: Piece) -> List<Piece> {
   if piece.turn().abs() <= widest_sweep { return [piece] }
   [piece.between(0.0, 0.5), piece.between(0.5, 1.0)]
 }
 
-// Where a closed path would cross itself in some format. `bounds` are those of the whole export.
-pub fn crossings_once_rounded(path: [Piece], bounds: Bounds) -> List<Point> {
-  in_svg = self_crossings(as_svg_path(path, bounds.low), shortest_loop: widest_gap)
-  if not in_svg.is_empty() { return in_svg }
-  self_crossings(as_polyline(path, Point(bounds.low.x, bounds.high.y)), shortest_loop: widest_gap)
+fn Grid.parts(self, segment: Segment) -> List<Segment> {
+  if @notation == :polyline { return [segment] }
+  [first, second] = path_parts(segment.piece) else return [segment]
+  [
+    Segment { from: segment.from, to: first.end(), piece: first },
+    Segment { from: first.end(), to: segment.to, piece: second },
+  ]
 }
 
-fn as_svg_path(path: [Piece], origin: Point) -> List<Piece> {
-  var drawn = List<Piece>(), pen = rounded(path[0].start(), origin)
-  for part in path.flat_map(path_parts) {
-    to = rounded(part.end(), origin)
+fn Grid.straightened(self, segment: Segment) -> Segment {
+  :arc(arc) = segment.piece else return segment
+  if @radius_text(arc) != "0" { return segment }
+  Segment { ..segment, piece: :line(Line.between(segment.piece.start(), segment.piece.end())) }
+}
+
+fn Grid.tells_apart(self, a: Point, b: Point) -> Bool { @coordinates(a) != @coordinates(b) }
+
+// Where a closed path would cross itself in some format, with the most decimals.
+pub fn crossings_once_rounded(path: [Piece], bounds: Bounds) -> List<Point> {
+  for notation in Notation.all {
+    grid = Grid(notation, bounds, most_decimals)
+    found = self_crossings(grid.drawn(grid.segments(path)), shortest_loop: widest_gap)
+    if not found.is_empty() { return found }
+  }
+
+  []
+}
+
+fn Grid.drawn(self, segments: [Segment]) -> List<Piece> {
+  first = segments.first() else return []
+  var drawn = List<Piece>(), pen = @rounded(first.from)
+  for segment in segments {
+    to = @rounded(segment.to)
     if to != pen {
-      drawn.push(joining(pen, to, svg_turn(part, pen.distance_to(to))))
+      drawn.push(joining(pen, to, @drawn_turn(segment.piece, pen.distance_to(to))))
     }
 
     pen = to
@@ -44,22 +126,12 @@ fn as_svg_path(path: [Piece], origin: Point) -> List<Piece> {
 }
 
 // SVG enlarges a radius that's too small to span its chord.
-fn svg_turn(part: Piece, chord: F64) -> F64 {
-  :arc(arc) = part else return 0.0
-  2.0 * min(chord / 2.0 / number(length_text(arc.radius)), 1.0).asin() * arc.sweep.sign()
-}
-
-fn as_polyline(path: [Piece], origin: Point) -> List<Piece> {
-  starts = path.map(piece => rounded(piece.start(), origin))
-  var drawn = List<Piece>()
-  for index, piece in path {
-    (from, to) = (starts[index], starts[(index + 1) % path.size])
-    if to != from {
-      drawn.push(joining(from, to, -4.0 * number(bulge_text(piece)).atan()))
-    }
+fn Grid.drawn_turn(self, piece: Piece, chord: F64) -> F64 {
+  :arc(arc) = piece else return 0.0
+  match @notation {
+    :path => 2.0 * min(chord / 2.0 / number(@radius_text(arc)), 1.0).asin() * arc.sweep.sign()
+    :polyline => -4.0 * number(bulge_text(piece)).atan()
   }
-
-  drawn
 }
 
 fn joining(from: Point, to: Point, sweep: F64) -> Piece {
@@ -73,9 +145,9 @@ fn joining(from: Point, to: Point, sweep: F64) -> Piece {
   })
 }
 
-fn rounded(point: Point, origin: Point) -> Point {
-  offset = point - origin
-  origin + Point(number(length_text(offset.x)), number(length_text(offset.y)))
+fn Grid.rounded(self, point: Point) -> Point {
+  (x, y) = @coordinates(point)
+  @origin + Point(number(x), number(y) * @downward())
 }
 
 fn number(text: Str) -> F64 { text.to_float() else panic("a number isn't finite") }

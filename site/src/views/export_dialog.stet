@@ -5,7 +5,7 @@ import extra/code_view
 import widgets/dialog
 import widgets/tabs
 import ../rules/drawing { count_pieces }
-import ../rules/formats { Format }
+import ../rules/formats { Export, Format }
 import ../rules/words { size_text }
 import ../state/editor
 import ./shape { Thumbnail }
@@ -13,7 +13,7 @@ import ./shape { Thumbnail }
 var format = Format.svg
 
 pub view ExportDialog(on.close) {
-  live text = @format.write(editor.finished)
+  live text = Export(editor.finished, @format, 3).text()
 
   <dialog.Dialog class="export" aria-label="Export" on.close={on.close()}>
     <div class="stack">
