@@ -1,5 +1,5 @@
 // The files that a drawing can be exported as. Each is moved so that it just touches both axes.
-import ./decimals { Decimals, length_text }
+import ./decimals { Decimals, length_text, most_decimals }
 import ./drawing { Drawing }
 import ./path_data { path_text }
 import ./point { Point }
@@ -29,8 +29,15 @@ pub fn Export.new(drawing: Drawing, format: Format, decimals: Decimals) -> Expor
     grid,
     extent: drawing.bounds.extent(),
     outer: grid.segments(drawing.outer),
-    inner: drawing.inner.map(path => grid.segments(path.pieces)),
+    inner: inset_segments(drawing, grid),
   }
+}
+
+// A drawing's inset has only been searched for crossings as the most decimals would round it.
+fn inset_segments(drawing: Drawing, grid: Grid) -> List<Segment>? {
+  path = try drawing.inner
+  segments = grid.segments(path.pieces)
+  if grid.decimals == most_decimals or grid.draws_simply(segments) { segments } else { none }
 }
 
 pub fn Export.text(self) -> Text {

@@ -1,3 +1,5 @@
+import codec
+import sha256
 import ./crossings { self_crossings }
 import ./design { Design, Distance, Pixels, Vertex }
 import ./inset { inset_of, narrow_to_fit }
@@ -5,6 +7,7 @@ import ./measure { chords }
 import ./outline { fit }
 import ./piece { Piece }
 import ./point { Bounds, Point }
+import ./presets
 import ./readers { Stroke, read_back }
 import ./samples { Scribble, card, island, scribble, shape }
 
@@ -245,4 +248,44 @@ test "an arc whose radius rounds to 0 is a line, unless its ends round to one sp
 
 test "a shape that rounds to one spot is an empty path" {
   expect written(:svg, rectangle(0.4, 0.4, 0.1, 0), decimals: 0).contains(` d=""`)
+}
+
+fn has_inset(format: Format, design: Design, decimals: Decimals) -> Bool {
+  read_back(format, written(format, design, decimals: decimals)).inner is not none
+}
+
+test "an inset that rounding would close up is left out, just as if there were no border" {
+  format = each(Format.svg, Format.css, Format.dxf)
+
+  // In turn, these would touch at a neck, go there and back, and be a single spot.
+  var design = each(
+    shape([(0, 0, 0), (100, 0, 0), (60.2, 50, 0), (100, 100, 0), (0, 100, 0), (39.8, 50, 0)], 10),
+    rectangle(100, 20.4, 0, 10),
+    rectangle(20.4, 20.4, 0, 10),
+  )
+  expect has_inset(format, design, 1)
+  bordered = written(format, design, decimals: 0)
+  design.set_border(0)
+  expect bordered == written(format, design, decimals: 0)
+}
+
+test "it's only left out of a file in which it would close up" {
+  expect Format.all.all(format => has_inset(format, rectangle(100, 20.6, 0, 10), 0))
+  ledge =
+    shape([(0, 0, 0), (100, 0, 0), (100, 20.4, 0), (40, 20.4, 0), (40, 60.6, 0), (0, 60.6, 0)], 10)
+  expect Format.all.map(format => has_inset(format, ledge, 0)) == [false, false, true]
+}
+
+test "every starter keeps its inset, whatever the decimals" {
+  decimals: Decimals = each(0, 1, 2)
+  for preset in presets.all {
+    expect Format.all.all(format => has_inset(format, preset.design, decimals))
+  }
+}
+
+// The digest was taken from the page as it was before there was a choice of decimals.
+test "with three decimals, the starters' files are what they've always been" {
+  files = presets.all.flat_map(preset => Format.all.map(format => written(format, preset.design)))
+  expect codec.hex(sha256.sha256(files.join("")))
+    == "2ddf84435771508402da5845d327219f3ea28ea5c8f25b94ea583f0b567c7346"
 }

@@ -110,6 +110,16 @@ pub fn crossings_once_rounded(path: [Piece], bounds: Bounds) -> List<Point> {
   []
 }
 
+// Whether another program would draw a path that goes somewhere, and never meets itself.
+pub fn Grid.draws_simply(self, segments: [Segment]) -> Bool {
+  drawn = @drawn(segments)
+  if drawn.is_empty() { return false }
+
+  // The search would take a path that goes there and back to be meeting only at its two joints.
+  if drawn is [there, back] and (there.turn() + back.turn()).abs() < 1e-9 { return false }
+  self_crossings(drawn, shortest_loop: widest_gap).is_empty()
+}
+
 fn Grid.drawn(self, segments: [Segment]) -> List<Piece> {
   first = segments.first() else return []
   var drawn = List<Piece>(), pen = @rounded(first.from)
