@@ -4,6 +4,7 @@ import ./drawing { Drawing }
 import ./path_data { path_text }
 import ./point { Point }
 import ./rounding { Grid, Segment, bulge_text }
+import ./words
 
 pub table Format | label: Str | hint: Str {
   svg            | "SVG"      | "Each outline is a path of its own, for a design tool or a web page."
@@ -18,8 +19,8 @@ pub type Export {
   format: Format,
   grid: Grid,
   extent: Point,
-  outer: List<Segment>,
-  inner: List<Segment>?,
+  pub readonly outer: List<Segment>,
+  pub readonly inner: List<Segment>?,
 }
 
 pub fn Export.new(drawing: Drawing, format: Format, decimals: Decimals) -> Export {
@@ -48,6 +49,13 @@ pub fn Export.text(self) -> Text {
   }
 
   lines.join("\n") + "\n"
+}
+
+// With the most decimals, it's written as the panel writes a size.
+pub fn Export.size_text(self) -> Text {
+  if @grid.decimals == most_decimals { return words.size_text(@extent) }
+  (width, height) = @width_and_height()
+  "{width} × {height} px"
 }
 
 fn Export.width_and_height(self) -> (Text, Text) {

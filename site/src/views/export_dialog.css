@@ -27,3 +27,7 @@ dl {
 
 dt { color: var(--muted-foreground) }
 dd { margin: 0 }
+
+.choices > :global([role="tablist"]) { flex: 1 0 auto }
+.decimals { display: flex; gap: 0.5rem; align-items: center; font-weight: normal }
+.decimals select { width: auto }

@@ -1,33 +1,43 @@
 // Shows what an export has in it, to copy or download.
 import browser
 import icons { Icon }
+import storage
 import extra/code_view
 import widgets/dialog
 import widgets/tabs
-import ../rules/drawing { count_pieces }
+import ../rules/decimals { Decimals, most_decimals }
+import ../rules/drawing { Drawing, count_pieces }
 import ../rules/formats { Export, Format }
-import ../rules/words { size_text }
+import ../rules/piece { Piece }
+import ../rules/rounding { Segment }
 import ../state/editor
 import ./shape { Thumbnail }
 
 var format = Format.svg
 
+live saved_decimals = storage.slot("decimals", Decimals(most_decimals))
+live decimals = @saved_decimals.value
+
 pub view ExportDialog(on.close) {
-  live text = Export(editor.finished, @format, 3).text()
+  live file = Export(editor.finished, @format, @decimals)
+  live text = @file.text()
 
   <dialog.Dialog class="export" aria-label="Export" on.close={on.close()}>
     <div class="stack">
       <h2>"Export"</h2>
-      <Contents/>
-      <tabs.Tabs
-        id="formats"
-        aria-label="Format"
-        items={Format.all}
-        selected={@format}
-        on.select={@format = value}
-      >
-        view label(choice) { {choice.label} }
-      </tabs.Tabs>
+      <Contents file={@file}/>
+      <div class="row choices">
+        <tabs.Tabs
+          id="formats"
+          aria-label="Format"
+          items={Format.all}
+          selected={@format}
+          on.select={@format = value}
+        >
+          view label(choice) { {choice.label} }
+        </tabs.Tabs>
+        <DecimalsField/>
+      </div>
       <tabs.Panel id="formats" class="stack">
         <p class="muted">{@format.hint}</p>
         <code_view.Code text={@text} title={@format.file_name()} line_numbers={false} wrap={true}/>
@@ -42,23 +52,53 @@ pub view ExportDialog(on.close) {
   </dialog.Dialog>
 }
 
-view Contents() {
+view DecimalsField() {
+  <label class="decimals">
+    "Decimals"
+    <select value={@decimals} on.change={@saved_decimals.set(value)}>
+      for choice in 0..=most_decimals {
+        <option value="{choice}">"{choice}"</option>
+      }
+    </select>
+  </label>
+}
+
+view Contents(file: Export) {
+  live drawing = if file.inner is none {
+    Drawing { ..editor.finished, inner: none }
+  } else {
+    editor.finished
+  }
+
   <div class="contents">
-    <div class="picture"><Thumbnail drawing={editor.finished}/></div>
+    <div class="picture"><Thumbnail drawing={@drawing}/></div>
     <dl>
       <dt>"Size"</dt>
-      <dd>{size_text(editor.finished.bounds.extent())}</dd>
+      <dd>{file.size_text()}</dd>
       <dt>"Outline"</dt>
       <dd>
-        {count_pieces(editor.finished.outer)}
+        {count(editor.finished.outer, file.outer)}
         if not editor.tangles.is_empty() { <span class="danger">", crossing itself"</span> }
       </dd>
       <dt>"Inset"</dt>
       match editor.border {
         :off => <dd>"None, since the border's width is 0"</dd>
-        :sound(path) => <dd>{count_pieces(path.pieces)}</dd>
+        :sound(path) => if file.inner is some(inner) {
+          <dd>{count(path.pieces, inner)}</dd>
+        } else {
+          <dd class="danger">
+            "Left out. With {@decimals.with_noun("decimal", "decimals")}, "
+            "the border would cross itself or close up."
+          </dd>
+        }
         :flagged(flaw) => <dd class="danger">"Left out. {flaw.cause.message}"</dd>
       }
     </dl>
   </div>
+}
+
+// With the most decimals, an arc counts as one even if a path has it in two halves.
+fn count(fitted: [Piece], written: [Segment]) -> Text {
+  if @decimals == most_decimals { return count_pieces(fitted) }
+  count_pieces(written.map(segment => segment.piece))
 }

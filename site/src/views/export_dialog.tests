@@ -1,5 +1,5 @@
-import test_tabs { css, open_tab }
-import ../driver { enter, path, stage }
+import test_tabs { BrowserTab, css, open_blank_tab, open_tab, role }
+import ../driver { enter, path, placement, select, selected_label, stage, use_polygon }
 
 with test_tabs
 
@@ -41,4 +41,154 @@ test "an inset whose tight corners have become points counts fewer arcs" {
   enter(tab, "Width", "45")
   tab.press_in(stage, "e")
   expect tab.texts(css("dialog dd"))[1..] == ["5 lines and 6 arcs", "5 lines and 4 arcs"]
+}
+
+const facts = css("dialog dd")
+
+// What's shown, copied and downloaded, which all have to be the same.
+fn file_of(tab: BrowserTab, format: Str) -> Text {
+  for button in [format, "Copy code", "Download {format}"] { tab.click(button) }
+  text = tab.downloads().last()?.text() else panic("there's no download")
+  (shown, whole) = (tab.texts(css("dialog pre"))[0], text.words().list().join(" "))
+  expect tab.copied() == text
+
+  // A DXF is so long that only the lines in sight are drawn, as far as its first vertex.
+  expect shown == whole or (format == "DXF" and shown.contains(" 42") and whole.starts_with(shown))
+  text
+}
+
+fn export_polygon(points: Str, radius: Str, width: Str) -> BrowserTab {
+  tab = open_tab("/")
+  use_polygon(tab, points)
+  enter(tab, "Radius", radius)
+  tab.click("Same radius for all")
+  enter(tab, "Width", width)
+  tab.click("Export")
+  tab
+}
+
+test "fewer decimals shorten a card's files, leave its shape alone, and can be put back" {
+  set_time_limit(120s)
+  tab = open_tab("/")
+  tab.click("Card")
+  enter(tab, "Shape width", "240")
+  (saved, drawn) = (tab.stored(:local, "design"), path(tab, "outer"))
+  tab.click("Export")
+  expect tab.value("Decimals") == "3" and tab.texts(css("dialog option")) == ["0", "1", "2", "3"]
+  first = ["SVG", "CSS", "DXF"].map(format => file_of(tab, format))
+  expect first[0].contains(`"M0 25.882 A25.882 25.882 0 0 1 25.882 0 `)
+  tab.type("Decimals", "2")
+  expect file_of(tab, "SVG").contains(`"M0 25.88 A25.88 25.88 0 0 1 25.88 0 `)
+  tab.type("Decimals", "0")
+  for format in ["SVG", "CSS"] {
+    text = file_of(tab, format)
+    expect text.contains(
+      `"M0 26 A26 26 0 0 1 26 0 A14 14 0 0 1 40 14 A46 46 0 0 0 86 60 L154 60 `
+        + `A46 46 0 0 0 200 14 A14 14 0 0 1 214 0 A26 26 0 0 1 240 26 L240 242 `
+        + `A20 20 0 0 1 234 256 L166 324 A20 20 0 0 1 152 330 L44 330 A44 44 0 0 1 0 286 L0 26 Z"`
+    )
+    expect text.contains(`"M10 26 A16 16 0 0 1 26 10 A4 4 0 0 1 30 14 `)
+  }
+
+  tab.click("Close")
+  select(tab, "A")
+  expect tab.texts(selected_label) == ["25.88 of 44"]
+  expect tab.stored(:local, "design") == saved and path(tab, "outer") == drawn
+  tab.click("Export")
+  tab.type("Decimals", "3")
+  expect ["SVG", "CSS", "DXF"].map(format => file_of(tab, format)) == first
+}
+
+test "a star's size and corners are rounded from their exact values" {
+  tab = open_tab("/")
+  tab.click("Star")
+  tab.click("Export")
+  expect file_of(tab, "SVG").contains(" 252.15 ")
+  tab.type("Decimals", "1")
+  svg = file_of(tab, "SVG")
+  expect tab.texts(facts)[0] == "349.1 × 334.3 px" and svg.contains(`viewBox="0 0 349.1 334.3"`)
+  expect svg.contains(`"M154.9 12.2 A22 22 0 0 1 194.3 12.2 L229.6 83.4 A30 30 0 0 0 252.1 99.7 `)
+  tab.type("Decimals", "0")
+  expect file_of(tab, "CSS").contains("width: 349px;\n  height: 334px;")
+}
+
+test "the size and the counts are those of the file" {
+  tab = export_polygon("0,0 100,0 100,40.3 0,40.3", "20", "5")
+  tab.type("Decimals", "1")
+  expect tab.texts(facts) == ["100 × 40.3 px", "4 lines and 4 arcs", "4 lines and 4 arcs"]
+  tab.type("Decimals", "0")
+  expect tab.texts(facts) == ["100 × 40 px", "2 lines and 4 arcs", "2 lines and 4 arcs"]
+}
+
+test "so with fewer than three decimals, they can differ between formats" {
+  tab = export_polygon("0,0 1000,-10 1000,10", "3", "0")
+  expect tab.texts(facts)[1] == "3 lines and 3 arcs"
+  tab.type("Decimals", "2")
+  expect tab.texts(facts)[1] == "3 lines and 4 arcs"
+  tab.click("DXF")
+  expect tab.texts(facts)[1] == "3 lines and 3 arcs"
+}
+
+test "an inset that the decimals would close up is left out, and the dialog says why" {
+  tab = export_polygon("0,0 100,0 60.2,50 100,100 0,100 39.8,50", "0", "10")
+  tab.type("Decimals", "0")
+  expect tab.texts(facts)[2]
+    == "Left out. With 0 decimals, the border would cross itself or close up."
+  expect not file_of(tab, "SVG").contains("inset")
+  expect tab.count(css("dialog .inner")) == 0 and tab.count(css("#stage .inner")) == 1
+  tab.type("Decimals", "1")
+  expect file_of(tab, "SVG").contains("inset") and tab.count(css("dialog .inner")) == 1
+}
+
+test "the choice isn't part of the shape, and outlasts a reload" {
+  tab = open_tab("/")
+  tab.click("Export")
+  whole = file_of(tab, "SVG")
+  tab.type("Decimals", "0")
+  expect file_of(tab, "SVG") == whole
+  tab.click("Close")
+  expect tab.is_disabled("Undo")
+  for button in ["Star", "Undo"] { tab.click(button) }
+  enter(tab, "Width", "5")
+  for button in ["Card", "Earlier shape 1: 6 corners, width 5"] { tab.click(button) }
+  tab.reload()
+  tab.click("Export")
+  expect tab.value("Decimals") == "0"
+}
+
+test "another tab's choice is followed, and costs this one no Undo" {
+  (tab, other) = (open_tab("/"), open_tab("/"))
+  for button in ["Star", "Export"] { tab.click(button) }
+  other.click("Export")
+  other.type("Decimals", "1")
+  expect tab.value("Decimals") == "1" and tab.texts(facts)[0] == "349.1 × 334.3 px"
+  tab.click("Close")
+  expect tab.is_enabled("Undo")
+}
+
+test "a saved choice that can't be read is 3" {
+  tab = open_blank_tab()
+  tab.store(:local, "decimals", each("4", "-1", "1.5", "none"))
+  tab.visit("/")
+  tab.click("Export")
+  expect tab.value("Decimals") == "3" and tab.texts(facts)[0] == "480 × 340 px"
+}
+
+test "on a phone the choice fits the dialog, and the keys change it and nothing else" {
+  tab = open_tab("/")
+  tab.resize(each(390, 320), 800)
+  tab.scroll_by(stage, 0, 50)
+  view = placement(tab)
+  tab.press_in(stage, "e")
+  (field, frame) = (tab.bounding_box("Decimals"), tab.bounding_box(role(:dialog)))
+  expect frame.x <= field.x and field.x + field.width <= frame.x + frame.width
+  expect not tab.overflows_horizontally(role(:dialog))
+  tab.press("tab")
+  expect tab.is_focused("Decimals")
+  for (key, wanted) in [("up", "2"), ("0", "0"), ("down", "1")] {
+    tab.press(key)
+    expect tab.value("Decimals") == wanted and tab.stored(:local, "decimals") == wanted
+  }
+
+  expect placement(tab) == view
 }
