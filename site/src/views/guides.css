@@ -8,6 +8,7 @@ circle {
 .edge { stroke: var(--guide); stroke-dasharray: 2 4 }
 .edge.crowded { stroke: var(--squeeze); stroke-width: 4; stroke-dasharray: none }
 .edge.hovered { stroke-width: 6; stroke-dasharray: none; stroke-opacity: 0.7 }
+.edge.crowded.hovered { stroke-opacity: 1 }
 
 .compass { stroke: var(--shape-line); stroke-opacity: 0.35; fill: var(--shape-line); fill-opacity: 0.05 }
 .chosen { stroke: var(--shape-line); stroke-width: 3.5 }

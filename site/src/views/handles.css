@@ -11,6 +11,8 @@ text {
   stroke-linejoin: round;
 }
 
+.backing { fill: var(--paper) }
+
 .handle,
 .radius-label { --ink: var(--shape-line); --lettering: var(--shape-line) }
 .squeezed { --ink: var(--squeeze); --lettering: var(--squeeze-text) }

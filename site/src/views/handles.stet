@@ -58,6 +58,7 @@ fn clutter() -> Clutter {
 
 pub view Handles() {
   for selector in ["#stage"] + camera.overlays { <Watcher selector={selector}/> }
+  for label in @radius_labels { <Backing box={label.box}/> }
   for handle in @all_handles { <HandleMark handle={handle}/> }
   for index, point in editor.trouble_spots key index {
     at = camera.on_screen(point)
@@ -67,6 +68,13 @@ pub view Handles() {
     </g>
   }
   for label in @radius_labels.sorted_by(it => it.corner) { <RadiusLabel label={label}/> }
+}
+
+// A text's halo leaves gaps, where a line would show. This goes under the handles, and hides none.
+view Backing(box: Bounds) {
+  (low, extent) = (box.low, box.extent())
+
+  <rect class="backing" x={low.x} y={low.y + 1.0} width={extent.x} height={extent.y - 2.0} rx="3"/>
 }
 
 view HandleMark(handle: Handle) {

@@ -1,5 +1,5 @@
 import test_tabs { BrowserTab, css, open_tab, role }
-import ../driver { corners, enter, path, refusal, select, size, use_polygon }
+import ../driver { corners, enter, path, radius_labels, refusal, select, size, use_polygon }
 
 with test_tabs
 
@@ -109,4 +109,24 @@ test "a pin is chosen and undone by the keys, and typing its name runs no shortc
   expect tab.value("Pin across") == "end" and corners(tab)[2] == (220, 80)
   tab.press("ctrl+z")
   expect tab.value("Pin across") == "middle"
+}
+
+test "the pin lines go under the amber edges, and no line shows inside a label" {
+  tab = open_tab("/")
+  tab.click("Card")
+  enter(tab, "Shape width", "240")
+  expect tab.count(css(".pin")) == 2 and tab.count(css(".shape-box ~ .pin ~ .crowded")) == 4
+  expect tab.count(css(".crowded ~ :is(.pin, .shape-box)")) == 0
+  expect tab.count(css("#plane ~ .backing")) == tab.count(css(".backing"))
+  expect tab.count(css(":is(.handle, .radius-label) ~ .backing")) == 0
+  expect tab.count(radius_labels, showing: "45.88 of 48") == 2
+  backings = tab.bounding_boxes(css(".backing"))
+  for label in tab.bounding_boxes(radius_labels) {
+    expect backings.any(
+      it => it.x <= label.x
+        and label.x + label.width <= it.x + it.width
+        and it.y <= label.y + 1.0
+        and label.y + label.height - 1.0 <= it.y + it.height
+    )
+  }
 }

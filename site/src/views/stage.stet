@@ -40,8 +40,9 @@ pub view Stage() {
       <g id="plane" transform="translate({@place.x} {@place.y}) scale({@place.scale})">
         <Shape drawing={editor.finished}/>
         if screen.shows_handles {
-          <Guides/>
+          // The pin lines go first, so that an amber edge covers them.
           <PinGuides/>
+          <Guides/>
         }
       </g>
       if screen.shows_handles { <Handles/> }
