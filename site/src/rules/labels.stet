@@ -110,7 +110,7 @@ pub fn name_box(name: Str, center: Point) -> Bounds {
   Bounds.about(center, Point(4.0 * F64(name.size) + 3.0, height / 2.0 - margin))
 }
 
-fn mark_at(center: Point) -> Bounds { Bounds.about(center, Point(handle_reach, handle_reach)) }
+pub fn mark_at(center: Point) -> Bounds { Bounds.about(center, Point(handle_reach, handle_reach)) }
 
 fn Clutter.marks_under(self, box: Bounds) -> Int { @marks.count(it => mark_at(it).overlaps(box)) }
 

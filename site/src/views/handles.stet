@@ -2,21 +2,22 @@
 import page
 import ../rules/corner { Corner }
 import ../rules/grips { Handle, handles, resize_handle, resize_reach }
-import ../rules/labels { Clutter, Label, Sight, Wish, arrange, name_box }
+import ../rules/labels { Clutter, Label, Sight, Wish, arrange }
+import ../rules/names { Name, place_names }
 import ../rules/point { Bounds, Point }
 import ../rules/words { corner_name, short }
 import ../state/camera
 import ../state/editor
 import ../state/pointer
 
-const name_gap = 19.0
-
 // With more corners than this, their radii would bury the shape, so only the selected one's shows.
+// Their names then stay put, and have no backing.
 const most_labeled = 16
 
 var sight = Sight { stage: Bounds.around([Point(0, 0)]) }
 
 live all_handles = handles(editor.fitted, camera.placement.scale, pull: editor.pull)
+live name_boxes = placed_names()
 live radius_labels = arrange(wishes(), editor.selected, clutter())
 
 // This draws nothing. It's a view so that each element can have a task of its own.
@@ -42,16 +43,26 @@ fn wishes() -> List<Wish> {
   })
 }
 
-fn clutter() -> Clutter {
+fn placed_names() -> List<Bounds> {
   corners = editor.fitted.corners
+  wanted = List.filled_by(corners.size, index => Name {
+    text: corner_name(index),
+    corner: camera.on_screen(corners[index].vertex),
+    away: away_from_handle(corners[index], editor.fitted.inward),
+  })
+
+  if corners.size > most_labeled { return wanted.map(name => name.usual_box()) }
+  place_names(wanted, @all_handles.map(handle => camera.on_screen(handle.point)))
+}
+
+fn clutter() -> Clutter {
   points = @all_handles.map(handle => handle.point) + editor.trouble_spots
 
   // Resize is larger than a mark, so a label keeps off it as it does off a name.
   resize = camera.on_screen(resize_handle(editor.fitted, camera.placement.scale))
   Clutter {
     sight: @sight,
-    names: List.filled_by(corners.size, index => box_of_name(index, corners[index]))
-      + [Bounds.about(resize, Point(resize_reach, resize_reach))],
+    names: @name_boxes + [Bounds.about(resize, Point(resize_reach, resize_reach))],
     marks: points.map(point => camera.on_screen(point)),
   }
 }
@@ -59,6 +70,11 @@ fn clutter() -> Clutter {
 pub view Handles() {
   for selector in ["#stage"] + camera.overlays { <Watcher selector={selector}/> }
   for label in @radius_labels { <Backing box={label.box}/> }
+  if @name_boxes.size <= most_labeled {
+    for index, box in @name_boxes key index {
+      if is_shown(box) { <Backing box={box}/> }
+    }
+  }
   for handle in @all_handles { <HandleMark handle={handle}/> }
   for index, point in editor.trouble_spots key index {
     at = camera.on_screen(point)
@@ -100,27 +116,19 @@ view ResizeMark() {
 
 view VertexMark(index: Int) {
   corner = editor.fitted.corners.get(index) else return
-  name_at = name_offset(corner)
-
-  // A name gives way to the selected corner's radius, if that has nowhere else to go.
-  box = box_of_name(index, corner)
-  has_room = @radius_labels.all(label => not label.box.overlaps(box))
+  box = @name_boxes.get(index) else return
+  name_at = box.middle() - camera.on_screen(corner.vertex)
 
   <g class="vertex" class.selected={index == editor.selected}>
     <rect x="-5" y="-5" width="10" height="10" rx="2"/>
-    if has_room {
+    if is_shown(box) {
       <text x={name_at.x} y={name_at.y}>{corner_name(index)}</text>
     }
   </g>
 }
 
-fn box_of_name(index: Int, corner: Corner) -> Bounds {
-  name_box(corner_name(index), camera.on_screen(corner.vertex) + name_offset(corner))
-}
-
-fn name_offset(corner: Corner) -> Point {
-  away_from_handle(corner, editor.fitted.inward) * name_gap
-}
+// A name gives way to the selected corner's radius, if that has nowhere else to go.
+fn is_shown(name: Bounds) -> Bool { @radius_labels.all(label => not label.box.overlaps(name)) }
 
 fn away_from_handle(corner: Corner, inward: F64) -> Point {
   match corner.bend {

@@ -1,5 +1,5 @@
 import json
-import test_tabs { BoundingBox, BrowserTab, css, open_tab }
+import test_tabs { BoundingBox, BrowserTab, css, open_blank_tab, open_tab }
 import ../driver { enter, radii, radius_labels, selected_label, stage, use_polygon }
 import ../rules/presets
 import ../rules/samples { island }
@@ -116,5 +116,24 @@ test "and so are those of each starter" {
     tab.click(preset.name)
     check_readable(tab)
     expect width == 390 or tab.count(radius_labels) == preset.design.vertices.size
+  }
+}
+
+test "every name of a freshly chosen starter can be read" {
+  set_time_limit(120s)
+  (width, height) = each((1280, 800), (900, 380), (390, 800), (360, 640), (320, 568))
+  tab = open_blank_tab()
+  if each(true, false) { tab.add_touch_screen() }
+  tab.visit("/")
+  tab.resize(width, height)
+  for preset in presets.all {
+    tab.click(preset.name)
+    (names, frame) = (tab.bounding_boxes(css(".vertex text")), tab.bounding_box(stage))
+    expect names.size == preset.design.vertices.size
+    expect tab.count(css(".backing")) == tab.count(css("#stage text"))
+    all = tab.bounding_boxes(css("#stage text, .handle :is(rect, circle), .resize, .hint, .tools"))
+    for name in names {
+      expect is_inside(name, frame) and all.count(other => other.overlaps(name)) == 1
+    }
   }
 }
