@@ -10,12 +10,27 @@ const noise = 1e-7
 
 // With fewer than the most decimals, the length mustn't be below 0 by more than noise.
 pub fn length_text(length: F64, decimals: Decimals) -> Text {
+  claim if decimals < most_decimals { is_tidy(result, decimals) }
+
   if decimals == most_decimals { return short(length, places: most_decimals) }
   hundredths_text(rounded_hundredths(length, decimals))
 }
 
+// It has no sign, no more than this many decimals, and no zero at the end of them.
+spec fn is_tidy(text: [u8], decimals: Int) -> Bool {
+  every at, byte in text {
+    '0' <= byte <= '9'
+      or (byte == '.' and 1 <= text.size - at - 1 <= decimals and text[text.size - 1] != '0')
+  }
+}
+
 fn rounded_hundredths(length: F64, decimals: Decimals) -> Size {
   require decimals < most_decimals
+
+  // It's the nearest, and a half goes up.
+  spec half = [0.5, 0.05, 0.005][decimals]
+  claim if -1e-8 <= length <= 1e5 { -half + 9e-8 <= F64(result) / 100.0 - length <= half + 2e-7 }
+  claim result % [100, 10, 1][decimals] == 0
 
   step = [100, 10, 1][decimals]
   steps = ((length + noise) * 100.0 / F64(step) + 0.5).floor()

@@ -24,6 +24,20 @@ pub type Export {
 }
 
 pub fn Export.new(drawing: Drawing, format: Format, decimals: Decimals) -> Export {
+  claim result.grid.decimals == decimals
+  claim identical(result.outer, result.grid.segments(drawing.outer))
+
+  // A flagged inset is never let in. A sound one is only left out if fewer decimals would spoil it.
+  claim if drawing.inner is none { result.inner is none }
+  claim if drawing.inner is some(path) {
+    segments = result.grid.segments(path.pieces)
+    if decimals == most_decimals or result.grid.draws_simply(segments) {
+      identical(result.inner, some(segments))
+    } else {
+      result.inner is none
+    }
+  }
+
   grid = Grid(if format == :dxf { :polyline } else { :path }, drawing.bounds, decimals)
   Export {
     format,

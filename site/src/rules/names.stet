@@ -22,6 +22,14 @@ fn Name.other_boxes(self) -> List<Bounds> {
 // If two names want one place they both move, since it could be taken for either corner's. `marks`
 // are the centers of the handles.
 pub fn place_names(names: [Name], marks: [Point]) -> List<Bounds> {
+  claim result.size == names.size
+
+  // Moving a name never puts it on another.
+  claim every own, name in names {
+    identical(result[own], name.usual_box())
+      or every other in 0..names.size { other == own or not result[other].overlaps(result[own]) }
+  }
+
   usual = names.map(name => name.usual_box())
   var boxes = copy usual
   for index, name in names {

@@ -33,7 +33,9 @@ pub fn Grid.coordinates(self, point: Point) -> (Text, Text) {
   (length_text(offset.x, @decimals), length_text(offset.y * @downward(), @decimals))
 }
 
-fn Grid.downward(self) -> F64 { if @notation == :path { 1.0 } else { -1.0 } }
+fn Grid.downward(self) -> F64 {
+  if @notation == :path { 1.0 } else { -1.0 }
+}
 
 pub fn Grid.radius_text(self, arc: Arc) -> Text { length_text(arc.radius.abs(), @decimals) }
 
@@ -42,6 +44,10 @@ pub fn bulge_text(piece: Piece) -> Text { short((-piece.turn() / 4.0).tan(), pla
 
 // What a file has in place of a closed path.
 pub fn Grid.segments(self, path: [Piece]) -> List<Segment> {
+  claim if @decimals < most_decimals {
+    every segment in result { @coordinates(segment.from) != @coordinates(segment.to) }
+  }
+
   if @decimals == most_decimals {
     return if @notation == :path { end_to_end(path) } else { start_to_start(path) }
   }
