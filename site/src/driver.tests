@@ -1,5 +1,5 @@
 // Steps and questions for the page tests. Positions are in the design's own coordinates.
-import test_tabs { BrowserTab, css, role }
+import test_tabs { BrowserTab, css, open_blank_tab, role }
 
 pub const stage = css("#stage")
 pub const radius_labels = css("#stage .radius-label text")
@@ -94,3 +94,11 @@ pub fn select(tab: BrowserTab, name: Str) {
 
 // All that the panel's fields are explaining.
 pub fn refusal(tab: BrowserTab) -> Text { tab.texts(css(".panel [role=alert]")).join(" ") }
+
+pub fn open_phone(width: Int, height: Int) -> BrowserTab {
+  tab = open_blank_tab()
+  tab.add_touch_screen()
+  tab.resize(width, height)
+  tab.visit("/")
+  tab
+}

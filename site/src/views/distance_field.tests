@@ -1,0 +1,65 @@
+import test_tabs { BrowserTab, css, role }
+import ../driver { enter, open_phone, radii, select }
+
+with test_tabs
+
+// How far along its slider a number is. The thumb is 16 px wide.
+fn place_of(tab: BrowserTab, slider: Str, number: Int) -> F64 {
+  most = tab.attribute(slider, "max")?.to_float() else panic("the slider has no end")
+  8.0 + (tab.bounding_box(slider).width - 16.0) * F64(number) / most
+}
+
+// Slides with a finger, and doesn't let go. It stays still if the two numbers are the same.
+fn slide(tab: BrowserTab, label: Str, from: Int, to: Int) {
+  slider = "{label} slider"
+  tab.finger_down(slider, place_of(tab, slider, from), 12)
+  if from != to { tab.finger_move(slider, place_of(tab, slider, to), 12) }
+}
+
+fn shown(tab: BrowserTab, label: Str) -> Text { tab.value(role(:field, label)) }
+
+fn exported(tab: BrowserTab) -> Text {
+  tab.tap("Export")
+  text = tab.texts(css("dialog pre"))[0]
+  tab.tap("Close")
+  text
+}
+
+test "a width that a finger slides to isn't overwritten by one that was typed before it" {
+  tab = open_phone(390, 800)
+  tab.type(role(:field, "Width"), "4")
+  slide(tab, "Width", 12, 40)
+  expect shown(tab, "Width") == "40.00"
+  tab.finger_up()
+  file = exported(tab)
+  tab.reload()
+  expect shown(tab, "Width") == "40.00"
+  for text in ["12", "40"] { enter(tab, "Width", text) }
+  expect exported(tab) == file
+}
+
+test "a width that's typed after the slide is the one that's exported" {
+  tab = open_phone(390, 800)
+  slide(tab, "Width", 12, 40)
+  tab.finger_up()
+  tab.type(role(:field, "Width"), "4")
+  expect exported(tab).contains(`d="M4 40 A36 36 `)
+}
+
+test "a radius that a finger taps isn't overwritten either" {
+  tab = open_phone(390, 800)
+  tab.type(role(:field, "Radius"), "20")
+  slide(tab, "Radius", 146, 146)
+  tab.finger_up()
+  expect shown(tab, "Radius") == "146.00"
+  if each(true, false) {
+    tab.tap("Next corner")
+    expect radii(tab)[1..3] == ["60.21 of 146", "19.79 of 48"]
+  } else {
+    tab.tap("Same radius for all")
+    for name in ["A", "B", "C", "D", "E", "F"] {
+      select(tab, name)
+      expect shown(tab, "Radius") == "146.00"
+    }
+  }
+}
