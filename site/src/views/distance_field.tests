@@ -1,5 +1,7 @@
+import json
 import test_tabs { BrowserTab, css, role }
 import ../driver { enter, open_phone, radii, select }
+import ../rules/design { Design, Pixels }
 
 with test_tabs
 
@@ -60,6 +62,55 @@ test "a radius that a finger taps isn't overwritten either" {
     for name in ["A", "B", "C", "D", "E", "F"] {
       select(tab, name)
       expect shown(tab, "Radius") == "146.00"
+    }
+  }
+}
+
+// A screen reader sets a slider with no pointer, and needn't move the focus to it.
+type Way = typed | entered | slid | tapped | clicked | screen_reader
+
+fn give(tab: BrowserTab, label: Str, number: Int, way: Way) {
+  slider = "{label} slider"
+  match way {
+    :typed => tab.type(role(:field, label), "{number}")
+    :entered => enter(tab, label, "{number}")
+    :slid | :tapped => {
+      slide(tab, label, if way == :slid { 90 } else { number }, number)
+      expect shown(tab, label).to_float() == F64(number)
+      tab.finger_up()
+    }
+    :clicked => {
+      tab.hover(slider)
+      tab.point_at(slider, place_of(tab, slider, number), 12)
+      tab.pointer_down()
+      tab.pointer_up()
+    }
+    :screen_reader => for event in ["input", "change"] {
+      tab.fire_event(slider, event, value: "{number}")
+    }
+  }
+}
+
+fn saved(tab: BrowserTab) -> Design {
+  json.decode<Design>(tab.stored(:local, "design") else panic("nothing is saved"))
+}
+
+// The second number is either a new one, or the one that was there before the first.
+test "of any two ways to give a number, the later is shown, saved and exported" {
+  set_time_limit(120s)
+  (label, was, first) = (["Radius", "Width"][each(0, 1)], 30, Way.all[each(0..Way.all.size)])
+  tab = open_phone(390, 800)
+  for last in [was, 20] {
+    enter(tab, label, "{last}")
+    file = exported(tab)
+    for second in Way.all {
+      enter(tab, label, "{was}")
+      give(tab, label, 8, first)
+      give(tab, label, last, second)
+      expect exported(tab) == file and shown(tab, label).to_float() == F64(last)
+      design = saved(tab)
+      expect Pixels(last)
+        == if label == "Width" { design.border } else { design.vertices[1].radius }
     }
   }
 }
