@@ -1,6 +1,6 @@
 import json
 import test_tabs { BrowserTab, css, role }
-import ../driver { enter, open_phone, radii, select }
+import ../driver { enter, open_phone, radii, refusal, select }
 import ../rules/design { Design, Pixels }
 
 with test_tabs
@@ -66,8 +66,33 @@ test "a radius that a finger taps isn't overwritten either" {
   }
 }
 
-// A screen reader sets a slider with no pointer, and needn't move the focus to it.
-type Way = typed | entered | slid | tapped | clicked | screen_reader
+test "a touch on the slider that's canceled, as by a scroll, keeps the number that was typed" {
+  tab = open_phone(390, 800)
+  tab.type(role(:field, "Width"), "4")
+  slide(tab, "Width", 40, 40)
+  tab.cancel_touch()
+  expect exported(tab).contains(`d="M4 40 A36 36 `) and shown(tab, "Width") == "4.00"
+}
+
+test "a slide replaces what can't be a number, and leaves nothing to explain" {
+  tab = open_phone(390, 800)
+  give(tab, "Width", -4, each(Way.typed, Way.entered))
+  give(tab, "Width", 40, :slid)
+  expect exported(tab).contains(`d="M40 40 `) and shown(tab, "Width") == "40.00"
+  expect refusal(tab) == ""
+}
+
+// A screen reader sends these with no pointer, and needn't move the focus. A test can only have it
+// choose the number that the slider already has.
+test "a screen reader's move of the slider replaces what's been typed too" {
+  tab = open_phone(390, 800)
+  give(tab, "Width", each(4, -4), :typed)
+  for event in ["input", "change"] { tab.fire_event("Width slider", event) }
+  expect exported(tab).contains(`d="M12 40 `) and shown(tab, "Width") == "12.00"
+  expect refusal(tab) == ""
+}
+
+type Way = typed | entered | slid | tapped | dragged
 
 fn give(tab: BrowserTab, label: Str, number: Int, way: Way) {
   slider = "{label} slider"
@@ -79,14 +104,12 @@ fn give(tab: BrowserTab, label: Str, number: Int, way: Way) {
       expect shown(tab, label).to_float() == F64(number)
       tab.finger_up()
     }
-    :clicked => {
+    :dragged => {
       tab.hover(slider)
-      tab.point_at(slider, place_of(tab, slider, number), 12)
+      tab.point_at(slider, place_of(tab, slider, 90), 12)
       tab.pointer_down()
+      tab.point_at(slider, place_of(tab, slider, number), 12)
       tab.pointer_up()
-    }
-    :screen_reader => for event in ["input", "change"] {
-      tab.fire_event(slider, event, value: "{number}")
     }
   }
 }

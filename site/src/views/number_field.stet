@@ -1,4 +1,5 @@
 // The fields that take a number, and what each says when it refuses one.
+import browser
 import notices { Notice, Notices }
 import ../rules/design { Pixels, max_pixels }
 import ../rules/resizing { what_a_size_takes }
@@ -12,6 +13,13 @@ pub table NumberField | label: Str     | least: Pixels | shares_row: Bool {
   y                   | "Y position"   | -max_pixels   | true
   shape_width         | "Shape width"  | 0.01          | false
   shape_height        | "Shape height" | 0.01          | false
+}
+
+// Unlike a mouse, a finger on the drawing or on a slider leaves the focus in a field. A number
+// that's being typed there has to be entered first, or else it would be entered over what came after.
+pub fn leave_field() {
+  field = document.active_element?.as<HTMLInputElement>() else return
+  if field.type != "range" { field.blur() }
 }
 
 // Stet reads what's typed, in the reader's own way of writing numbers, but its notice doesn't say

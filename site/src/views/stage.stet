@@ -9,6 +9,7 @@ import ../state/screen
 import ./border_panel { Warning }
 import ./guides { Guides }
 import ./handles { Handles }
+import ./number_field { leave_field }
 import ./pin_guides { PinGuides }
 import ./shape { Shape }
 import ./stage_bar { StageBar }
@@ -50,12 +51,6 @@ pub view Stage() {
     <Warning/>
     <StageBar/>
   </section>
-}
-
-// Unlike a mouse, a finger leaves the focus in a field. A number that's being typed there has to be
-// entered before the press is handled, since that may select another corner.
-fn leave_field() {
-  if document.active_element?.as<HTMLInputElement>() is some(field) { field.blur() }
 }
 
 // The dots are 10 pixels apart, or a power of two times that if they'd be too dense or too sparse.
