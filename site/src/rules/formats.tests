@@ -9,7 +9,7 @@ import ./piece { Piece }
 import ./point { Bounds, Point }
 import ./presets
 import ./readers { Stroke, read_back }
-import ./samples { Scribble, card, island, scribble, shape }
+import ./samples { Scribble, card, island, scribble, shape, starter }
 
 fn written(format: Format, design: Design, decimals: Decimals = 3) -> Text {
   Export(Drawing(fit(design), inset_of(fit(design), design.border)), format, decimals).text()
@@ -288,4 +288,16 @@ test "with three decimals, the starters' files are what they've always been" {
   files = presets.all.flat_map(preset => Format.all.map(format => written(format, preset.design)))
   expect codec.hex(sha256.sha256(files.join("")))
     == "2ddf84435771508402da5845d327219f3ea28ea5c8f25b94ea583f0b567c7346"
+}
+
+// This digest was taken before an arc could be written in more parts to keep it close.
+test "with fewer, a starter's file that was close enough is what it's always been" {
+  var narrow_card = starter("Card")
+  narrow_card.resize(narrow_card.box().size().with_length(:across, 240))
+  files = Format.all.flat_map(format => [
+    written(format, starter("Star"), decimals: 1),
+    written(format, narrow_card, decimals: 0),
+  ])
+  expect codec.hex(sha256.sha256(files.join("")))
+    == "ccc4be830d980cf77f552b012700c9c5e7007cb3b539fcf9b415ca4b96ec6dc8"
 }

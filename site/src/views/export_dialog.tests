@@ -1,5 +1,8 @@
 import test_tabs { BrowserTab, css, open_blank_tab, open_tab, role }
 import ../driver { enter, path, placement, select, selected_label, stage, use_polygon }
+import ../rules/formats { Format }
+import ../rules/piece { bounds_of }
+import ../rules/readers { Stroke, read_back }
 
 with test_tabs
 
@@ -138,6 +141,37 @@ test "an inset that the decimals would close up is left out, and the dialog says
   expect tab.count(css("dialog .inner")) == 0 and tab.count(css("#stage .inner")) == 1
   tab.type("Decimals", "1")
   expect file_of(tab, "SVG").contains("inset") and tab.count(css("dialog .inner")) == 1
+}
+
+fn tip_of(strokes: [Stroke]) -> F64 { bounds_of(strokes.filter_map(it => it.piece())).high.x }
+
+test "a sharp tip is where it belongs with no decimals, and the counts include its parts" {
+  (chosen, tab) = (each(Format.svg, Format.css), export_polygon("0,0 300,55 0,110", "30", "4"))
+  tab.type("Decimals", "0")
+  picture = read_back(chosen, file_of(tab, chosen.label))
+  expect tip_of(picture.outer).is_near(163.64, 1.5)
+  expect tip_of(picture.inner else panic("there's no inset")).is_near(159.64, 1.5)
+  expect tab.texts(facts) == ["164 × 98 px", "3 lines and 4 arcs", "3 lines and 4 arcs"]
+}
+
+test "a thin border doesn't come out through a sharp tip" {
+  tab = export_polygon("0,0 240,35 0,70", "15", "1")
+  tab.type("Decimals", "0")
+  picture = read_back(:svg, file_of(tab, "SVG"))
+  expect tip_of(picture.outer).is_near(151.06, 1.5)
+  expect tip_of(picture.inner else panic("there's no inset")) <= tip_of(picture.outer)
+}
+
+test "an inset that would stick out of the file's outline is left out, and the dialog says why" {
+  tab = export_polygon("0,0 100,0 100,60 0,60", "10.6", "0.4")
+  tab.type("Decimals", "0")
+  svg = file_of(tab, "SVG")
+  expect svg.contains(`d="M0 11 A11 11 0 0 1 11 0 L89 0 `) and not svg.contains("inset")
+  expect tab.texts(facts)[2]
+    == "Left out. With 0 decimals, the inset would stick out of the outline."
+  expect tab.count(css("dialog .inner")) == 0 and tab.count(css(".flag")) == 0
+  tab.type("Decimals", "1")
+  expect file_of(tab, "SVG").contains(`d="M0.4 10.6 A10.2 10.2 0 0 1 10.6 0.4 `)
 }
 
 test "the choice isn't part of the shape, and outlasts a reload" {
