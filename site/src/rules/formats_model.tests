@@ -6,6 +6,7 @@ import ./design { Design, Distance, Pixels, Vertex }
 import ./drawing { Drawing }
 import ./formats { Export, Format }
 import ./inset { inset_of, narrow_to_fit }
+import ./measure { sticks_out, stray }
 import ./outline { fit }
 import ./piece { Piece, bounds_of }
 import ./point { Bounds, Point }
@@ -68,8 +69,31 @@ fn check_same(found: [Stroke], wanted: [Stroke]) {
 
 fn is_simple(strokes: [Stroke]) -> Bool {
   if strokes is [there, back] and there.middle.distance_to(back.middle) < 1e-9 { return false }
-  pieces = strokes.filter_map(stroke => stroke.piece())
+  pieces = drawn(strokes)
   not pieces.is_empty() and self_crossings(pieces, shortest_loop: 0.01).is_empty()
+}
+
+fn drawn(strokes: [Stroke]) -> List<Piece> { strokes.filter_map(stroke => stroke.piece()) }
+
+fn Paper.limit(self) -> F64 { [1.5, 0.15, 0.015][@decimals] + 1e-9 }
+
+// This goes by what's drawn, and by none of the rules for writing it.
+fn Paper.check_close(self, strokes: [Stroke], path: [Piece]) {
+  if strokes.is_empty() {
+    expect bounds_of(path).extent().length() <= 2.0 * @limit()
+    return
+  }
+
+  origin = if @format == :dxf { Point(@box.low.x, @box.high.y) } else { @box.low }
+  written = drawn(strokes.map(it => Stroke {
+    ..it,
+    from: it.from + origin,
+    middle: it.middle + origin,
+    to: it.to + origin,
+  }))
+
+  expect stray(written, path, 6) <= @limit()
+  expect stray(path.filter(piece => piece.length() >= 0.002), written, 6) <= @limit()
 }
 
 const numeral = ascii_set("0123456789.-")
@@ -106,6 +130,12 @@ fn check_files(design: Design) {
       picture = read_back(format, text)
       if picture.size is some(size) {
         expect size == Point(paper.rounded(box.extent().x), paper.rounded(box.extent().y))
+      }
+
+      paper.check_close(picture.outer, outline.pieces())
+      if picture.inner is some(inner) and inset is :sound(path) {
+        paper.check_close(inner, path.pieces)
+        expect not sticks_out(drawn(inner), drawn(picture.outer), 5)
       }
 
       check_same(picture.outer, paper.strokes(outline.pieces()))
@@ -146,6 +176,26 @@ test "and of a shape that's only a few pixels wide" (corners: [(u8, u8, u8); 4],
   })
 
   check_files(Design(vertices, Pixels.units(Int(border) % 64)) catch _ { return })
+}
+
+test "and of a wedge at any slant, with a thin border" (
+  tip: (i8, i8),
+  base: (i8, i8),
+  radius: u8,
+  border: u8,
+  scale: u8,
+) {
+  set_time_limit(120s)
+  unit = [1, 7, 83][scale % 3]
+  r = Pixels.units(Int(radius) * unit / 8)
+  vertices = [(0, 0), (Int(tip.0) * 4, Int(tip.1) * 4), (Int(base.0), Int(base.1))].map(
+    ((x, y)) => Vertex {
+      spot: design.Spot { x: Pixels.units(x * unit), y: Pixels.units(y * unit) },
+      radius: r,
+    }
+  )
+
+  check_files(Design(vertices, Pixels.units(Int(border) * unit / 100 + 1)) catch _ { return })
 }
 
 test "and of a needle, whose tip is nearly a half turn" {
