@@ -43,17 +43,41 @@ fn Paper.stroke(self, from: Point, to: Point, radius: F64, turn: F64) -> Stroke 
   Stroke { from, middle, to, is_arc: radius != 0.0 }
 }
 
+// What the strokes draw, in the design's own coordinates.
+fn Paper.drawn(self, strokes: [Stroke]) -> List<Piece> {
+  origin = if @format == :dxf { Point(@box.low.x, @box.high.y) } else { @box.low }
+  strokes.filter_map(it => {
+    (from, middle, to) = (it.from + origin, it.middle + origin, it.to + origin)
+    Stroke { from, middle, to, is_arc: it.is_arc }.piece()
+  })
+}
+
+fn Paper.limit(self) -> F64 { [1.5, 0.15, 0.015][@decimals] + 1e-9 }
+
+// It only takes many samples if a few leave it in doubt.
+fn Paper.is_close(self, stroke: Stroke, piece: Piece) -> Bool {
+  written = @drawn([stroke])
+  rough = max(stray(written, [piece], 16), stray([piece], written, 16))
+  if not (0.95 * @limit() < rough <= @limit()) { return rough <= @limit() }
+  max(stray(written, [piece], 4000), stray([piece], written, 4000)) <= @limit()
+}
+
+fn Paper.parts(self, piece: Piece, from: Point, to: Point) -> List<Stroke> {
+  if from == to { return [] }
+  radius = if piece is :arc(arc) { @rounded(arc.radius) } else { 0.0 }
+  whole = @stroke(from, to, radius, piece.turn())
+  is_nearly_a_half_turn = @format != :dxf and piece.turn().abs() > 3.0
+  if radius == 0.0 or (not is_nearly_a_half_turn and @is_close(whole, piece)) { return [whole] }
+  stop = @spot(piece.at(0.5))
+  @parts(piece.between(0.0, 0.5), from, stop) + @parts(piece.between(0.5, 1.0), stop, to)
+}
+
 fn Paper.strokes(self, path: [Piece]) -> List<Stroke> {
   pieces = path.filter(piece => piece.length() >= 0.002)
   var strokes = List<Stroke>()
   for index, piece in pieces {
-    (from, to) = (@spot(piece.start()), @spot(pieces[(index + 1) % pieces.size].start()))
-    if from == to { continue }
-    radius = if piece is :arc(arc) { @rounded(arc.radius) } else { 0.0 }
-    is_halved = @format != :dxf and radius != 0.0 and piece.turn().abs() > 3.0
-    stop = if is_halved { @spot(piece.at(0.5)) } else { to }
-    if from != stop { strokes.push(@stroke(from, stop, radius, piece.turn())) }
-    if stop != to { strokes.push(@stroke(stop, to, radius, piece.turn())) }
+    next = pieces[(index + 1) % pieces.size]
+    strokes += @parts(piece, @spot(piece.start()), @spot(next.start()))
   }
 
   strokes
@@ -69,13 +93,9 @@ fn check_same(found: [Stroke], wanted: [Stroke]) {
 
 fn is_simple(strokes: [Stroke]) -> Bool {
   if strokes is [there, back] and there.middle.distance_to(back.middle) < 1e-9 { return false }
-  pieces = drawn(strokes)
+  pieces = strokes.filter_map(stroke => stroke.piece())
   not pieces.is_empty() and self_crossings(pieces, shortest_loop: 0.01).is_empty()
 }
-
-fn drawn(strokes: [Stroke]) -> List<Piece> { strokes.filter_map(stroke => stroke.piece()) }
-
-fn Paper.limit(self) -> F64 { [1.5, 0.15, 0.015][@decimals] + 1e-9 }
 
 // This goes by what's drawn, and by none of the rules for writing it.
 fn Paper.check_close(self, strokes: [Stroke], path: [Piece]) {
@@ -84,14 +104,7 @@ fn Paper.check_close(self, strokes: [Stroke], path: [Piece]) {
     return
   }
 
-  origin = if @format == :dxf { Point(@box.low.x, @box.high.y) } else { @box.low }
-  written = drawn(strokes.map(it => Stroke {
-    ..it,
-    from: it.from + origin,
-    middle: it.middle + origin,
-    to: it.to + origin,
-  }))
-
+  written = @drawn(strokes)
   expect stray(written, path, 6) <= @limit()
   expect stray(path.filter(piece => piece.length() >= 0.002), written, 6) <= @limit()
 }
@@ -135,7 +148,7 @@ fn check_files(design: Design) {
       paper.check_close(picture.outer, outline.pieces())
       if picture.inner is some(inner) and inset is :sound(path) {
         paper.check_close(inner, path.pieces)
-        expect not sticks_out(drawn(inner), drawn(picture.outer), 5)
+        expect not sticks_out(paper.drawn(inner), paper.drawn(picture.outer), 5)
       }
 
       check_same(picture.outer, paper.strokes(outline.pieces()))

@@ -68,6 +68,20 @@ pub fn Piece.distance_to(self, point: Point) -> F64 {
   @at(@fraction_nearest(point)).distance_to(point)
 }
 
+// How far it gets from a piece that has much the same ends and bows the same way. Between two arcs,
+// that's at an end or on the line through their centers.
+pub fn Piece.strays_from(self, other: Piece) -> F64 {
+  var fractions: List<F64> = [0.0, 0.5, 1.0]
+  if (self, other) is (:arc(mine), :arc(theirs)) {
+    toward = theirs.center - mine.center
+    fractions += [mine.center + toward, mine.center - toward].map(it => @fraction_nearest(it))
+  }
+
+  var furthest = 0.0
+  for fraction in fractions { furthest = max(furthest, other.distance_to(@at(fraction))) }
+  furthest
+}
+
 // The parallel piece that's `distance` to its right. An arc that's moved past its own center gets a
 // negative radius, and so a negative length.
 pub fn Piece.moved_right(self, distance: F64) -> Piece {

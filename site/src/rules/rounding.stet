@@ -13,6 +13,12 @@ const widest_sweep = 3.0
 // Slivers that are too short to export are dropped, so a joint may be out by this much.
 pub const widest_gap = 0.01
 
+// How far a file's path may be from the exact one, with 0, 1 or 2 decimals.
+const widest_stray = [1.5, 0.15, 0.015]
+
+// A distance that's exactly at a limit can be worked out to be this far over it.
+const noise = 1e-9
+
 // SVG and CSS have paths. DXF has polylines, where y grows upward.
 pub type Notation = path | polyline
 
@@ -89,12 +95,20 @@ fn path_parts(piece: Piece) -> List<Piece> {
 }
 
 fn Grid.parts(self, segment: Segment) -> List<Segment> {
-  if @notation == :polyline { return [segment] }
-  [first, second] = path_parts(segment.piece) else return [segment]
-  [
-    Segment { from: segment.from, to: first.end(), piece: first },
-    Segment { from: first.end(), to: segment.to, piece: second },
-  ]
+  is_wide = @notation == :path and segment.piece.turn().abs() > widest_sweep
+  if not is_wide and not @strays(segment) { return [segment] }
+  (first, second) = (segment.piece.between(0.0, 0.5), segment.piece.between(0.5, 1.0))
+  @parts(Segment { from: segment.from, to: first.end(), piece: first })
+    + @parts(Segment { from: first.end(), to: segment.to, piece: second })
+}
+
+// A line only moves as far as its ends do, but an arc's middle can move much further. If a sliver
+// has been dropped after an arc, halving may never close that gap, so it stops at a sliver too.
+fn Grid.strays(self, segment: Segment) -> Bool {
+  exact = segment.piece
+  if exact is :line(_) or not exact.is_visible() { return false }
+  [drawn] = @drawn([segment]) else return false
+  max(drawn.strays_from(exact), exact.strays_from(drawn)) > widest_stray[@decimals] + noise
 }
 
 fn Grid.straightened(self, segment: Segment) -> Segment {
