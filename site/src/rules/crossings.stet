@@ -61,14 +61,18 @@ fn distance_along(place: Place, starts: [F64]) -> F64 {
 // The formulas below only suggest points, and measuring decides. That way a near miss, a tangent
 // and two pieces that lie along each other need no cases of their own.
 fn common_points(a: Piece, b: Piece) -> List<Point> {
-  var suggested = match (a, b) {
+  var suggested = suggested_points(a, b)
+  suggested.extend([a.start(), a.end(), b.start(), b.end()])
+  suggested.filter(point => a.distance_to(point) <= touching and b.distance_to(point) <= touching)
+}
+
+// Where the two would cross if each were a whole line or circle, and perhaps some other points.
+pub fn suggested_points(a: Piece, b: Piece) -> List<Point> {
+  match (a, b) {
     (:line(first), :line(second)) => where_lines_meet(first, second)
     (:line(line), :arc(arc)) | (:arc(arc), :line(line)) => where_line_meets_circle(line, arc)
     (:arc(first), :arc(second)) => where_circles_meet(first, second)
   }
-
-  suggested.extend([a.start(), a.end(), b.start(), b.end()])
-  suggested.filter(point => a.distance_to(point) <= touching and b.distance_to(point) <= touching)
 }
 
 fn where_lines_meet(a: Line, b: Line) -> List<Point> {

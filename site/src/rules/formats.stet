@@ -1,6 +1,7 @@
 // The files that a drawing can be exported as. Each is moved so that it just touches both axes.
 import ./decimals { Decimals, length_text, most_decimals }
 import ./drawing { Drawing }
+import ./overhang { sticks_out }
 import ./path_data { path_text }
 import ./point { Point }
 import ./rounding { Grid, Segment, bulge_text }
@@ -14,6 +15,12 @@ pub table Format | label: Str | hint: Str {
 
 pub fn Format.file_name(self) -> Text { "shape.{@name}" }
 
+// What fewer decimals would do to a sound inset.
+pub table Damage | message: Str {
+  closed_up      | "the border would cross itself or close up."
+  sticking_out   | "the inset would stick out of the outline."
+}
+
 // What one file has in it.
 pub type Export {
   format: Format,
@@ -21,6 +28,7 @@ pub type Export {
   extent: Point,
   pub readonly outer: List<Segment>,
   pub readonly inner: List<Segment>?,
+  pub readonly damage: Damage?,  // Why a sound inset was left out.
 }
 
 pub fn Export.new(drawing: Drawing, format: Format, decimals: Decimals) -> Export {
@@ -31,28 +39,36 @@ pub fn Export.new(drawing: Drawing, format: Format, decimals: Decimals) -> Expor
   claim if drawing.inner is none { result.inner is none }
   claim if drawing.inner is some(path) {
     segments = result.grid.segments(path.pieces)
-    if decimals == most_decimals or result.grid.draws_simply(segments) {
+    is_inside = not sticks_out(result.grid.drawn(segments), result.grid.drawn(result.outer))
+    if decimals == most_decimals or (result.grid.draws_simply(segments) and is_inside) {
       identical(result.inner, some(segments))
     } else {
       result.inner is none
     }
   }
 
+  // It never goes without a reason.
+  claim (result.damage is not none) == (drawing.inner is not none and result.inner is none)
+
   grid = Grid(if format == :dxf { :polyline } else { :path }, drawing.bounds, decimals)
+  outer = grid.segments(drawing.outer)
+  inner = drawing.inner.map(path => grid.segments(path.pieces))
+  damage = if inner is some(segments) { damage_to(segments, outer, grid) } else { none }
   Export {
     format,
     grid,
     extent: drawing.bounds.extent(),
-    outer: grid.segments(drawing.outer),
-    inner: inset_segments(drawing, grid),
+    outer,
+    inner: if damage is none { inner } else { none },
+    damage,
   }
 }
 
 // A drawing's inset has only been searched for crossings as the most decimals would round it.
-fn inset_segments(drawing: Drawing, grid: Grid) -> List<Segment>? {
-  path = try drawing.inner
-  segments = grid.segments(path.pieces)
-  if grid.decimals == most_decimals or grid.draws_simply(segments) { segments } else { none }
+fn damage_to(inner: [Segment], outer: [Segment], grid: Grid) -> Damage? {
+  if grid.decimals == most_decimals { return none }
+  if not grid.draws_simply(inner) { return :closed_up }
+  if sticks_out(grid.drawn(inner), grid.drawn(outer)) { :sticking_out } else { none }
 }
 
 pub fn Export.text(self) -> Text {

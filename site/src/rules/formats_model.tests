@@ -67,7 +67,8 @@ fn Paper.parts(self, piece: Piece, from: Point, to: Point) -> List<Stroke> {
   radius = if piece is :arc(arc) { @rounded(arc.radius) } else { 0.0 }
   whole = @stroke(from, to, radius, piece.turn())
   is_nearly_a_half_turn = @format != :dxf and piece.turn().abs() > 3.0
-  if radius == 0.0 or (not is_nearly_a_half_turn and @is_close(whole, piece)) { return [whole] }
+  if radius == 0.0 or piece.length() < 0.002 { return [whole] }
+  if not is_nearly_a_half_turn and @is_close(whole, piece) { return [whole] }
   stop = @spot(piece.at(0.5))
   @parts(piece.between(0.0, 0.5), from, stop) + @parts(piece.between(0.5, 1.0), stop, to)
 }
@@ -138,7 +139,8 @@ fn check_files(design: Design) {
     check_numbers(format, Export(drawing, format, 3).text(), 3)
     for decimals in 0..3 {
       paper = Paper { format, box, decimals }
-      text = Export(drawing, format, decimals).text()
+      file = Export(drawing, format, decimals)
+      text = file.text()
       check_numbers(format, text, decimals)
       picture = read_back(format, text)
       if picture.size is some(size) {
@@ -153,10 +155,14 @@ fn check_files(design: Design) {
 
       check_same(picture.outer, paper.strokes(outline.pieces()))
       wanted: List<Stroke> = if inset is :sound(path) { paper.strokes(path.pieces) } else { [] }
-      expect (picture.inner is not none) == is_simple(wanted)
       if picture.inner is some(inner) {
         check_same(inner, wanted)
-        expect is_simple(inner)
+        expect is_simple(wanted) and is_simple(inner)
+      } else if is_simple(wanted) {
+        expect sticks_out(paper.drawn(wanted), paper.drawn(picture.outer), 20)
+        expect file.damage == :sticking_out
+      } else {
+        expect (file.damage == :closed_up) == (inset is :sound(_))
       }
     }
   }

@@ -140,7 +140,8 @@ pub fn Grid.draws_simply(self, segments: [Segment]) -> Bool {
   self_crossings(drawn, shortest_loop: widest_gap).is_empty()
 }
 
-fn Grid.drawn(self, segments: [Segment]) -> List<Piece> {
+// What another program draws from the rounded numbers.
+pub fn Grid.drawn(self, segments: [Segment]) -> List<Piece> {
   first = segments.first() else return []
   var drawn = List<Piece>(), pen = @rounded(first.from)
   for segment in segments {

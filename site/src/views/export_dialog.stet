@@ -85,10 +85,9 @@ view Contents(file: Export) {
         :off => <dd>"None, since the border's width is 0"</dd>
         :sound(path) => if file.inner is some(inner) {
           <dd>{count(path.pieces, inner)}</dd>
-        } else {
+        } else if file.damage is some(damage) {
           <dd class="danger">
-            "Left out. With {@decimals.with_noun("decimal", "decimals")}, "
-            "the border would cross itself or close up."
+            "Left out. With {@decimals.with_noun("decimal", "decimals")}, {damage.message}"
           </dd>
         }
         :flagged(flaw) => <dd class="danger">"Left out. {flaw.cause.message}"</dd>
