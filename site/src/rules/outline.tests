@@ -48,6 +48,11 @@ test "half of a trapezoid's height is a radius that just fits, however its ends 
   expect fit(pill).crowded_edges() == [1]
 }
 
+test "so is it at the tip of a needle" {
+  needle = shape([(0, 0, 1), (10_000, 0, 0), (10_000, 2, 0), (9000, 2, 1)])
+  expect fit(needle).crowded_edges().is_empty()
+}
+
 test "an inward corner is inward whichever way the polygon runs" {
   clockwise = shape([(0, 0, 5), (50, 40, 5), (100, 0, 5), (50, 100, 5)])
   counterclockwise = shape([(100, 0, 5), (50, 40, 5), (0, 0, 5), (50, 100, 5)])

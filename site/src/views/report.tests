@@ -1,5 +1,5 @@
-import test_tabs { css, open_tab }
-import ../driver { enter, radii }
+import test_tabs { BrowserTab, css, open_tab }
+import ../driver { enter, radii, select, selected_label, use_polygon }
 
 with test_tabs
 
@@ -48,4 +48,40 @@ test "an edge that's short by a hair is explained with enough decimals to see it
   tab.click("All corners (3)")
   expect tab.texts(css("tbody tr:has(button)"))
     == ["A 37.28 37.279 C–A", "B 10 10", "C 10 9.9998 C–A"]
+}
+
+fn open_polygon(points: Str, radius: Str) -> BrowserTab {
+  tab = open_tab("/")
+  use_polygon(tab, points)
+  enter(tab, "Radius", radius)
+  tab.click("Same radius for all")
+  tab
+}
+
+fn give_radius(tab: BrowserTab, name: Str, radius: Str) {
+  select(tab, name)
+  enter(tab, "Radius", radius)
+}
+
+// The edges that are amber and explained, which have to be the same ones.
+fn check_short_edges(tab: BrowserTab, names: [Str]) {
+  expect tab.is_visible("Short edges ({names.size})")
+  expect tab.texts(css(".short-edge .summary")).map(it => Text(it.words().list()[1]))
+    == names.map(it => Text(it))
+  expect tab.count(css("#stage .edge.crowded")) == names.size
+  for name in names {
+    expect tab.count(css("#stage .crowded:nth-child({name[0] - 'A' + 1} of .edge)")) == 1
+  }
+}
+
+test "a radius that just fits what its squeezed rival leaves isn't squeezed" {
+  tab = open_polygon("0,0 20,0 20,40 400,40 400,300 0,300", "0")
+  give_radius(tab, "B", "60")
+  give_radius(tab, "C", "20")
+  expect radii(tab).has("20 of 60") and tab.texts(selected_label) == ["20"]
+  expect tab.texts(css(".verdict")) == ["It has room for its whole radius."]
+  check_short_edges(tab, ["A–B"])
+  enter(tab, "Radius", "20.01")
+  expect tab.texts(selected_label) == ["20 of 20.01"]
+  check_short_edges(tab, ["A–B", "B–C"])
 }
