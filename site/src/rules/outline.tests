@@ -48,6 +48,28 @@ test "half of a trapezoid's height is a radius that just fits, however its ends 
   expect fit(pill).crowded_edges() == [1]
 }
 
+test "and so it is however thin and long it is, and wherever it lies" (
+  slant: u16,
+  size: u8,
+  origin: (i16, i16),
+  is_upright: Bool,
+) {
+  (r, run) = (Int(size) + 1, Int(slant) % 5000 + 1)
+  corners = [(0, 0, r), (run * r + 3000, 0, 0), (run * r + 3000, 2 * r, 0), (run * r, 2 * r, r)]
+  vertices = corners.map(((along, across, radius)) => {
+    (x, y) = (Pixels.units(along - 900_000 + origin.0), Pixels.units(across + 30 * Int(origin.1)))
+    Vertex {
+      spot: if is_upright { Spot { x: y, y: x } } else { Spot { x, y } },
+      radius: Pixels.units(radius),
+    }
+  })
+
+  var needle = Design(vertices, 0)
+  expect fit(needle).crowded_edges().is_empty()
+  needle.set_radius(3, Pixels.units(r + 1))
+  expect fit(needle).crowded_edges() == [3]
+}
+
 test "so is it at the tip of a needle" {
   needle = shape([(0, 0, 1), (10_000, 0, 0), (10_000, 2, 0), (9000, 2, 1)])
   expect fit(needle).crowded_edges().is_empty()
