@@ -12,6 +12,7 @@ pub data Corner {
   vertex: Point,
   heading: Point,  // The direction of the edge that arrives.
   turn: F64,       // How far the outline turns clockwise here.
+  angle: F64,      // Between its two edges.
   bend: Bend,
   asked: Distance,
   squeeze: Squeeze? = none,
@@ -42,7 +43,10 @@ pub fn Corner.radius_text(self) -> Text { short_beside(@radius(), F64(@asked)) }
 
 // How much of each edge an arc uses for every pixel of its radius.
 pub fn Corner.reach_per_radius(self) -> F64 {
-  if @can_be_rounded() { (@turn.abs() / 2.0).tan() } else { 0.0 }
+  if not @can_be_rounded() { return 0.0 }
+
+  // Near a half turn, the turn's last bit would be enough to squeeze a radius that just fits.
+  if @angle < 0.1 { 1.0 / (@angle / 2.0).tan() } else { (@turn.abs() / 2.0).tan() }
 }
 
 pub fn Corner.reach(self) -> F64 { @radius() * @reach_per_radius() }
@@ -68,5 +72,4 @@ pub fn Corner.arc(self, radius: F64) -> Piece {
   })
 }
 
-// The angle between its two edges.
-pub fn Corner.degrees(self) -> F64 { (pi - @turn.abs()).to_degrees() }
+pub fn Corner.degrees(self) -> F64 { @angle.to_degrees() }

@@ -32,7 +32,8 @@ pub fn fit(design: Design) -> Outline {
   }
 
   // The sharing that's drawn is the one that's proved.
-  claim every i, share in share_edges(result.edges.map(room), result.corners.map(want)) {
+  spec wanted = result.corners.map(want)
+  claim every i, share in share_edges(rooms_for(result.edges, wanted), wanted) {
     has_share(result.corners[i], share)
   }
 
@@ -54,25 +55,33 @@ pub fn fit(design: Design) -> Outline {
     vertex: points[i],
     heading: edges[before(i, count)].heading,
     turn: turns[i],
+    angle: angle_at(design, i),
     bend: Bend.of_turn(turns[i] * inward),
     asked: design.vertices[i].radius,
   })
 
-  squeeze_rivals(edit corners, edges)
+  wants = corners.map(want)
+  shares = share_edges(rooms_for(edges, wants), wants)
+  squeeze_rivals(edit corners, shares)
   prove every i in 0..count { 0.0 <= edges[i].length <= longest_edge } by {
     edges_are_bounded(design.vertices[i].spot, design.vertices[after(i, count)].spot)
   }
 
   spec rooms = edges.map(room)
-  proof arcs_never_overlap(corners, edges, rooms, share_edges(rooms, corners.map(want)))
-  proof squeezes_are_needed(
-    corners,
-    edges,
-    rooms,
-    corners.map(want),
-    share_edges(rooms, corners.map(want)),
-  )
+  proof arcs_never_overlap(corners, edges, rooms, shares)
+  proof squeezes_are_needed(corners, edges, rooms, wants, shares)
   Outline { corners, edges, inward }
+}
+
+// Whole hundredths multiply exactly, so even the tip of a needle has all its digits.
+fn angle_at(design: Design, index: Int) -> F64 {
+  (here, count) = (design.vertices[index].spot, design.vertices.size)
+  arms = [before(index, count), after(index, count)].map(other => {
+    there = design.vertices[other].spot
+    Point(F64(there.x.units - here.x.units), F64(there.y.units - here.y.units))
+  })
+
+  arms[0].turn_to(arms[1]).abs()
 }
 
 spec fn leave_room(first: Corner, second: Corner, edge: Line) -> Bool {
@@ -105,7 +114,8 @@ spec fn has_share(corner: Corner, share: Share) -> Bool {
     and identical(squeeze.radius, F64(share.length) / 1e10 / corner.reach_per_radius())
 }
 
-fn squeeze_rivals(edit corners: List<Corner>, edges: [Line]) {
+fn squeeze_rivals(edit corners: List<Corner>, shares: [Share]) {
+  proved require shares.size == corners.size
   proved require every corner in corners { corner.squeeze is none }
 
   claim corners.size == old corners.size
@@ -113,15 +123,49 @@ fn squeeze_rivals(edit corners: List<Corner>, edges: [Line]) {
     identical(corners[i], Corner { ..corner, squeeze: corners[i].squeeze })
   }
 
-  claim every i, share in share_edges(edges.map(room), corners.map(want)) {
-    has_share(corners[i], share)
-  }
+  claim every i, share in shares { has_share(corners[i], share) }
 
-  for index, share in share_edges(edges.map(room), corners.map(want)) {
+  for index, share in shares {
     edge = share.forced_by else continue
     radius = F64(share.length) / units_per_pixel / corners[index].reach_per_radius()
     corners[index].squeeze = Squeeze { edge, radius }
   }
+}
+
+// A squeezed corner takes its edge's allowance too, which can leave none for a rival that just
+// fits. So if any corner comes out short by a hair, the edges that are plainly short go without
+// theirs. Otherwise they keep it, since it decides which way the exports round an exact half.
+fn rooms_for(edges: [Line], wants: [Amount]) -> List<Amount> {
+  require edges.size == wants.size >= 3
+
+  claim result.size == edges.size
+  claim every i, edge in edges {
+    result[i] == room(edge)
+      or (result[i] == bare_room(edge) and wants[i] + wants[after(i, edges.size)] > room(edge))
+  }
+
+  (count, rooms) = (edges.size, edges.map(room))
+  shares = share_edges(rooms, wants)
+  shortfalls = List.filled_by(count, i => wants[i] - shares[i].length)
+  if not shortfalls.any(shortfall => 0 < shortfall <= hair(count)) { return rooms }
+  List.filled_by(count, edge => {
+    ends = [edge, after(edge, count)]
+    is_plainly_short = ends.any(i => shares[i].forced_by == edge and shortfalls[i] > hair(count))
+    if is_plainly_short { bare_room(edges[edge]) } else { rooms[edge] }
+  })
+}
+
+// How many units a share may be out by. Each squeezed corner in a row can pass one on to the next.
+fn hair(corner_count: Int) -> Int { corner_count + 4 }
+
+// The room without the six units of allowance, to the nearest unit. That's exact for a length in
+// whole hundredths, so a row of those passes nothing on.
+fn bare_room(edge: Line) -> Amount {
+  claim room(edge) - 6 <= result <= room(edge) - 5
+
+  units = (edge.length + allowance) * units_per_pixel
+  nearest = room(edge) + if units - units.floor() < 0.5 { 0 } else { 1 }
+  Amount(nearest - 6)
 }
 
 // Edges are rounded down and wants are rounded up, so arcs never take more than the allowance.

@@ -75,6 +75,12 @@ test "so is it at the tip of a needle" {
   expect fit(needle).crowded_edges().is_empty()
 }
 
+test "a real shortage shows, even if it's a few billionths of a pixel" {
+  // The slant makes A–B 5.6e-9 longer than 9000, and B takes that much more of B–C.
+  step = shape([(0, 0.01, 0), (9000, 0, 10_000), (9000, 9020, 20), (9500, 9020, 0), (0, 9900, 0)])
+  expect fit(step).corners[2].radius_text() == "19.99999999" and fit(step).crowded_edges() == [0, 1]
+}
+
 test "an inward corner is inward whichever way the polygon runs" {
   clockwise = shape([(0, 0, 5), (50, 40, 5), (100, 0, 5), (50, 100, 5)])
   counterclockwise = shape([(100, 0, 5), (50, 40, 5), (0, 0, 5), (50, 100, 5)])
@@ -131,12 +137,21 @@ test "it doesn't matter which way the corners are listed" (corners: [Scribble; 6
 }
 
 test "the tangent that the proof relies on is in range for any turn" (turn: i16) {
-  corner = Corner { vertex: Point(0, 0), heading: Point(1, 0), turn: 0, bend: :straight, asked: 0 }
+  corner = Corner {
+    vertex: Point(0, 0),
+    heading: Point(1, 0),
+    turn: 0,
+    angle: pi,
+    bend: :straight,
+    asked: 0,
+  }
+
   for angle in [pi * F64(turn) / 32_768.0, 1e-9, pi - 1e-4] {
     for near in [-1e-5, -9e-10, 0.0, 9e-5] {
       expect has_sane_tangent(Corner {
         ..corner,
         turn: angle + near,
+        angle: pi - (angle + near).abs(),
         bend: Bend.of_turn(angle + near),
       })
     }
