@@ -85,3 +85,29 @@ test "a radius that just fits what its squeezed rival leaves isn't squeezed" {
   expect tab.texts(selected_label) == ["20 of 20.01"]
   check_short_edges(tab, ["A–B", "B–C"])
 }
+
+const square = "0,0 100,0 100,100 0,100"
+
+test "edges that are equally short are all amber, and each explains both of its corners" {
+  tab = open_polygon(square, "100")
+  check_short_edges(tab, ["A–B", "B–C", "C–D", "D–A"])
+  expect radii(tab) == List.filled(4, Text("50 of 100"))
+  expect tab.texts(css(".short-edge p"))[9..] == [
+    "Edge D–A is 100 px long, but its corners need 200.",
+    "Corner D shrinks to 50, or 50% of 100.",
+    "Corner A shrinks to 50, or 50% of 100.",
+  ]
+  check_short_edges(open_polygon("50,0 100,50 50,100 0,50", "100"), ["A–B", "B–C", "C–D", "D–A"])
+}
+
+test "one corner can be held back by both of its edges" {
+  tab = open_polygon(square, "0")
+  give_radius(tab, "A", "150")
+  expect tab.texts(selected_label) == ["100 of 150"]
+  check_short_edges(tab, ["A–B", "D–A"])
+}
+
+test "an edge isn't amber just for being full, or just for being too short" {
+  check_short_edges(open_polygon(square, "50"), [])
+  check_short_edges(open_polygon("0,0 100,0 100,40 0,40", "100"), ["B–C", "D–A"])
+}
