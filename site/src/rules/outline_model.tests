@@ -1,8 +1,10 @@
-// An exact model of who is squeezed. At right angles a radius needs just its own length of each
-// edge, so for a flight of stairs everything is a fraction of whole hundredths.
+// An exact model of who is squeezed, and by which edges. At right angles a radius needs just its
+// own length of each edge, so for a flight of stairs everything is a fraction of whole hundredths.
 import random
+import ./crowding { explain }
 import ./design { Design, Pixels, Spot, Vertex }
 import ./outline { fit }
+import ./samples { Scribble, scribble }
 
 data Fraction { top: i128, bottom: i128 }
 
@@ -113,4 +115,49 @@ test "a corner is squeezed just when it has no room, and otherwise has exactly i
     expect corner.squeeze is not none or corner.radius() == F64(Pixels.units(flight.wants[i]))
     expect corner.radius().is_near(F64(radii[i].top) / F64(radii[i].bottom) / 100.0, 1e-8)
   }
+}
+
+// It's too short for both requests, is full, and has given a squeezed corner at least its
+// proportional part.
+fn Stairs.holds_back(self, edge: Int, corner: Int, radii: [Fraction]) -> Bool {
+  wanted = @ends(edge).sum(i => @wants[i])
+  wanted > @edges[edge]
+    and @spare(edge, @ends(edge), radii).top == 0
+    and @is_squeezed(corner, radii)
+    and not radii[corner].is_under(Fraction(@wants[corner] * @edges[edge], wanted))
+}
+
+test "the edges that are amber and explained are just those that hold a corner back" (seed: u32) {
+  set_time_limit(120s)
+  flight = stairs(seed)
+  (radii, outline) = (flight.radii(), fit(flight.design))
+  holding = List
+    .filled_by(flight.edges.size, edge => Int(edge))
+    .filter(edge => flight.ends(edge).any(i => flight.holds_back(edge, i, radii)))
+  expect outline.crowded_edges() == holding and explain(outline).map(it => it.edge) == holding
+  for crowding in explain(outline) {
+    for rival in crowding.rivals {
+      expect rival.outcome.starts_with("shrinks")
+        == flight.holds_back(crowding.edge, rival.corner, radii)
+    }
+  }
+}
+
+// No exact model can cover other angles. A nudge is left out, since it can bring two edges so close
+// to a tie that either answer is right.
+test "at any angles, they don't depend on where the corners start or which way they go" (
+  corners: [Scribble; 6],
+  radius: u8,
+) {
+  even = corners.map(it => Scribble {
+    ..it,
+    is_nudged: false,
+    radius: if it.radius < 64 { 0 } else { radius },
+  })
+
+  forward = fit(scribble(even) else return).crowded_edges()
+  backward = fit(scribble(even.reversed()) else return).crowded_edges()
+  shifted = fit(scribble(even[1..] + even[..1]) else return).crowded_edges()
+  expect backward.map(edge => (10 - edge) % 6).sorted() == forward
+  expect shifted.map(edge => (edge + 1) % 6).sorted() == forward
 }
