@@ -45,7 +45,7 @@ fn outcome(outline: Outline, edge: Int, index: Int) -> Text {
     }
   }
 
-  if squeeze.edge != edge {
+  if not outline.holds_back(edge, index) {
     return "is held to {corner.radius_text()} by edge {edge_name(squeeze.edge, outline.corners.size)}."
   }
 

@@ -211,9 +211,24 @@ pub fn Outline.tangles(self) -> List<Point> {
   folds + self_crossings(@pieces())
 }
 
-// The edges that have made a corner shrink, in order.
+// The edges that hold a corner back, in order.
 pub fn Outline.crowded_edges(self) -> List<Int> {
   List
     .filled_by(@edges.size, edge => Int(edge))
-    .filter(edge => @corners.any(corner => corner.squeeze?.edge == edge))
+    .filter(edge => @holds_back(edge, edge) or @holds_back(edge, after(edge, @edges.size)))
+}
+
+// Whether an edge is too short for both requests, is full, and has given the squeezed corner at one
+// of its ends at least its proportional part. A squeeze only names one such edge, even in a tie.
+pub fn Outline.holds_back(self, edge: Int, index: Int) -> Bool {
+  corner = @corners[index]
+  squeeze = corner.squeeze else return false
+  if squeeze.edge == edge { return true }
+
+  (first, second) = (@corners[edge], @corners[after(edge, @edges.size)])
+  (length, wanted) = (@edges[edge].length, first.asked_reach() + second.asked_reach())
+  noise = F64(hair(@edges.size)) / units_per_pixel
+  wanted > length + noise
+    and first.reach() + second.reach() >= length - noise
+    and corner.reach() >= corner.asked_reach() * length / wanted - noise
 }
