@@ -1,6 +1,6 @@
 import math { tau }
 import test_tabs { BrowserTab, css, open_blank_tab, open_tab, role }
-import ./driver { drag, enter, radii, stage, swipe }
+import ./driver { drag, enter, open_phone, radii, stage, swipe }
 import ./rules/point { Point }
 
 with test_tabs
@@ -122,6 +122,26 @@ test "the page and its export fit a phone" {
   expect not tab.bounding_boxes(css(".vertex rect")).any(vertex => vertex.overlaps(bar))
   tab.click("Export")
   expect not tab.overflows_horizontally(role(:dialog))
+}
+
+fn check_fits(tab: BrowserTab, target: Str, width: Int) {
+  expect not tab.overflows_horizontally(target)
+  expect tab.bounding_boxes(target).all(box => box.x >= 0.0 and box.x + box.width <= F64(width))
+}
+
+fn check_top_bar(tab: BrowserTab, width: Int) {
+  check_fits(tab, css("html"), width)
+  check_fits(tab, css(".top-bar button"), width)
+  buttons = tab.bounding_boxes(css(".top-bar button"))
+  expect buttons.size == 4 and buttons.all(box => box.width >= 44.0 and box.height >= 44.0)
+}
+
+test "on the narrowest touch screens, the top bar is whole and Export fits" {
+  (width, height) = each((320, 568), (344, 882))
+  tab = open_phone(width, height)
+  check_top_bar(tab, width)
+  tab.tap("Export")
+  check_fits(tab, role(:dialog), width)
 }
 
 test "a seal with the most corners allowed can be edited and exported" {
