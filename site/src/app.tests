@@ -144,6 +144,40 @@ test "on the narrowest touch screens, the top bar is whole and Export fits" {
   check_fits(tab, role(:dialog), width)
 }
 
+test "so is it at every width from there up, with nothing in it over anything else" {
+  set_time_limit(120s)
+  tab = open_phone(320, 568)
+  for width in List.filled_by(31, i => 320 + 2 * i) + [390, 412, 480, 600, 768, 896, 897, 1024] {
+    tab.resize(width, 700)
+    check_top_bar(tab, width)
+    check_fits(tab, css(".top-bar > *"), width)
+    parts = tab.bounding_boxes(css(".top-bar > *"))
+    expect parts.all(part => parts.count(other => other.overlaps(part)) == 1)
+  }
+}
+
+test "and every part of the page fits the narrowest, with warnings, lists and dialogs showing" {
+  set_time_limit(120s)
+  tab = open_phone(320, 568)
+  enter(tab, "Radius", "9999.99")
+  tab.tap("Hourglass")
+  for (label, text) in [("Radius", "9999.99"), ("Width", "30"), ("X position", "wrong")] {
+    enter(tab, label, text)
+  }
+
+  for button in ["Next corner", "All corners (6)"] {
+    check_fits(tab, css("html, .flag, .stage-bar, .panel > section, .panel input"), 320)
+    tab.tap(button)
+  }
+
+  check_fits(tab, css("html"), 320)
+  for (opener, closer) in [("Export", "Close"), ("Help", "Close"), ("Your own", "Cancel")] {
+    tab.tap(opener)
+    check_fits(tab, css("html, dialog, dialog button, dialog select"), 320)
+    tab.tap(closer)
+  }
+}
+
 test "a seal with the most corners allowed can be edited and exported" {
   set_time_limit(120s)
   points = List.filled_by(100, i => Point.at_angle(tau * F64(i) / 100.0) * F64(400 + i % 2 * 40))
