@@ -166,7 +166,7 @@ test "and every part of the page fits the narrowest, with warnings, lists and di
   }
 
   for button in ["Next corner", "All corners (6)"] {
-    check_fits(tab, css("html, .flag, .stage-bar, .panel > section, .panel input"), 320)
+    check_fits(tab, css("html, .flag, .stage-bar, .panel > section, .panel .input"), 320)
     tab.tap(button)
   }
 

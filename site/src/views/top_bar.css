@@ -13,3 +13,10 @@ h1 {
   font-size: clamp(0.8rem, 3vw, 1.05rem);
   line-height: 1.15;
 }
+
+/* The buttons keep their size, so the logo goes, and in a wide font the title gives way too. */
+@media (width < 22.5rem) {
+  .top-bar { padding-inline: 0.5rem }
+  img { display: none }
+  h1 { min-width: 0; margin: 0; overflow-x: clip }
+}
