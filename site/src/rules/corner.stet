@@ -12,10 +12,10 @@ pub data Corner {
   vertex: Point,
   heading: Point,  // The direction of the edge that arrives.
   turn: F64,       // How far the outline turns clockwise here.
-  angle: F64,      // Between its two edges.
   bend: Bend,
   asked: Distance,
   squeeze: Squeeze? = none,
+  needle_tangent: F64? = none,  // Its reach per radius, if the turn is too coarse to give that.
 }
 
 // An edge that's too short for what a corner asked, and the radius that it leaves room for.
@@ -43,10 +43,7 @@ pub fn Corner.radius_text(self) -> Text { short_beside(@radius(), F64(@asked)) }
 
 // How much of each edge an arc uses for every pixel of its radius.
 pub fn Corner.reach_per_radius(self) -> F64 {
-  if not @can_be_rounded() { return 0.0 }
-
-  // Near a half turn, the turn's last bit would be enough to squeeze a radius that just fits.
-  if @angle < 0.1 { 1.0 / (@angle / 2.0).tan() } else { (@turn.abs() / 2.0).tan() }
+  if @can_be_rounded() { @needle_tangent else (@turn.abs() / 2.0).tan() } else { 0.0 }
 }
 
 pub fn Corner.reach(self) -> F64 { @radius() * @reach_per_radius() }
@@ -72,4 +69,5 @@ pub fn Corner.arc(self, radius: F64) -> Piece {
   })
 }
 
-pub fn Corner.degrees(self) -> F64 { @angle.to_degrees() }
+// The angle between its two edges.
+pub fn Corner.degrees(self) -> F64 { (pi - @turn.abs()).to_degrees() }

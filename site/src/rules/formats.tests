@@ -296,6 +296,12 @@ test "with three decimals, the starters' files are what they've always been" {
     == "2ddf84435771508402da5845d327219f3ea28ea5c8f25b94ea583f0b567c7346"
 }
 
+// The last digit of this bulge changes if the tip moves by a trillionth of a pixel.
+test "and so is a needle's" {
+  needle = shape([(0, 0, 100), (621, 3, 90), (0, 3.76, 80)], 1.25)
+  expect written(:dxf, needle).contains("\n-0.99697722\n")
+}
+
 // This digest was taken before an arc could be written in more parts to keep it close.
 test "with fewer, a starter's file that was close enough is what it's always been" {
   var narrow_card = starter("Card")

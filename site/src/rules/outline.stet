@@ -55,9 +55,9 @@ pub fn fit(design: Design) -> Outline {
     vertex: points[i],
     heading: edges[before(i, count)].heading,
     turn: turns[i],
-    angle: angle_at(design, i),
     bend: Bend.of_turn(turns[i] * inward),
     asked: design.vertices[i].radius,
+    needle_tangent: needle_tangent(design, i, turns[i]),
   })
 
   wants = corners.map(want)
@@ -73,15 +73,20 @@ pub fn fit(design: Design) -> Outline {
   Outline { corners, edges, inward }
 }
 
-// Whole hundredths multiply exactly, so even the tip of a needle has all its digits.
-fn angle_at(design: Design, index: Int) -> F64 {
-  (here, count) = (design.vertices[index].spot, design.vertices.size)
+// Near a half turn, the turn's last bit can be enough to squeeze a radius that just fits. Whole
+// hundredths multiply exactly, so they give the tangent wherever that could happen.
+fn needle_tangent(design: Design, index: Int, turn: F64) -> F64? {
+  if turn.abs() < 3.0 { return none }
+  (tip, count) = (design.vertices[index], design.vertices.size)
   arms = [before(index, count), after(index, count)].map(other => {
-    there = design.vertices[other].spot
-    Point(F64(there.x.units - here.x.units), F64(there.y.units - here.y.units))
+    end = design.vertices[other].spot
+    Point(F64(end.x.units - tip.spot.x.units), F64(end.y.units - tip.spot.y.units))
   })
 
-  arms[0].turn_to(arms[1]).abs()
+  tangent = 1.0 / (arms[0].turn_to(arms[1]).abs() / 2.0).tan()
+  could_fit = arms.all(arm => F64(tip.radius.units) * tangent < arm.length() + 1.0)
+  error = F64(tip.radius) * (tangent - (turn.abs() / 2.0).tan()).abs()
+  if could_fit and error * units_per_pixel > 1.0 { tangent } else { none }
 }
 
 spec fn leave_room(first: Corner, second: Corner, edge: Line) -> Bool {

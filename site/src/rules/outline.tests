@@ -24,6 +24,11 @@ test "a triangle with huge radii becomes its incircle" {
   expect radii(shape([(0, 0, 999), (400, 0, 999), (0, 300, 999)])) == [100.0, 100.0, 100.0]
 }
 
+test "and all three of its edges hold it back, whatever its angles" (vertices: [Vertex; 3]) {
+  outline = fit(Design(vertices.map(it => Vertex { ..it, radius: 10_000 }), 0) catch _ { return })
+  if outline.corners.all(corner => corner.can_be_rounded()) { expect outline.crowded_edges() == [0, 1, 2] }
+}
+
 test "arcs that fit exactly aren't squeezed" {
   expect fit(card([50, 50, 50, 50])).crowded_edges().is_empty()
   expect fit(shape([(0, 0, 100), (400, 0, 100), (0, 300, 100)])).crowded_edges().is_empty()
@@ -65,7 +70,7 @@ test "and so it is however thin and long it is, and wherever it lies" (
   })
 
   var needle = Design(vertices, 0)
-  expect fit(needle).crowded_edges().is_empty()
+  expect fit(needle).crowded_edges().is_empty() and fit(needle).corners.all(has_sane_tangent)
   needle.set_radius(3, Pixels.units(r + 1))
   expect fit(needle).crowded_edges() == [3]
 }
@@ -137,21 +142,12 @@ test "it doesn't matter which way the corners are listed" (corners: [Scribble; 6
 }
 
 test "the tangent that the proof relies on is in range for any turn" (turn: i16) {
-  corner = Corner {
-    vertex: Point(0, 0),
-    heading: Point(1, 0),
-    turn: 0,
-    angle: pi,
-    bend: :straight,
-    asked: 0,
-  }
-
+  corner = Corner { vertex: Point(0, 0), heading: Point(1, 0), turn: 0, bend: :straight, asked: 0 }
   for angle in [pi * F64(turn) / 32_768.0, 1e-9, pi - 1e-4] {
     for near in [-1e-5, -9e-10, 0.0, 9e-5] {
       expect has_sane_tangent(Corner {
         ..corner,
         turn: angle + near,
-        angle: pi - (angle + near).abs(),
         bend: Bend.of_turn(angle + near),
       })
     }
