@@ -26,7 +26,9 @@ test "a triangle with huge radii becomes its incircle" {
 
 test "and all three of its edges hold it back, whatever its angles" (vertices: [Vertex; 3]) {
   outline = fit(Design(vertices.map(it => Vertex { ..it, radius: 10_000 }), 0) catch _ { return })
-  if outline.corners.all(corner => corner.can_be_rounded()) { expect outline.crowded_edges() == [0, 1, 2] }
+  if outline.corners.all(corner => corner.can_be_rounded()) {
+    expect outline.crowded_edges() == [0, 1, 2]
+  }
 }
 
 test "arcs that fit exactly aren't squeezed" {

@@ -16,7 +16,8 @@ pub table NumberField | label: Str     | least: Pixels | shares_row: Bool {
 }
 
 // Unlike a mouse, a finger on the drawing or on a slider leaves the focus in a field. A number
-// that's being typed there has to be entered first, or else it would be entered over what came after.
+// that's being typed there has to be entered first, since the press may select another corner or
+// give a newer number.
 pub fn leave_field() {
   field = document.active_element?.as<HTMLInputElement>() else return
   if field.type != "range" { field.blur() }
