@@ -1,6 +1,8 @@
 import math { tau }
 import test_tabs { BrowserTab, css, open_blank_tab, open_tab, role }
-import ./driver { drag, enter, open_phone, radii, stage, swipe }
+import ./driver {
+  drag, enter, fits_width, open_touch_screen, radii, set_every_radius, stage, swipe, use_polygon,
+}
 import ./rules/point { Point }
 
 with test_tabs
@@ -96,9 +98,7 @@ fn saved_after_drag(tab: BrowserTab, from: (F64, F64), is_finger: Bool) -> Text?
 test "a drag of any grip enters what's been typed in any field, just as Enter would" {
   set_time_limit(120s)
   (label, _) = number_fields[each(0..number_fields.size)]
-  tab = open_blank_tab()
-  tab.add_touch_screen()
-  tab.visit("/")
+  tab = open_touch_screen(1280, 800)
 
   // These are a vertex, a radius handle, a midpoint and an edge.
   for grip in [(480.0, 340.0), (64.0, 276.0), (240.0, 340.0), (150.0, 340.0)] {
@@ -126,7 +126,7 @@ test "the page and its export fit a phone" {
 
 fn check_fits(tab: BrowserTab, target: Str, width: Int) {
   expect not tab.overflows_horizontally(target)
-  expect tab.bounding_boxes(target).all(box => box.x >= 0.0 and box.x + box.width <= F64(width))
+  expect tab.bounding_boxes(target).all(box => fits_width(box, width))
 }
 
 fn check_top_bar(tab: BrowserTab, width: Int) {
@@ -138,7 +138,7 @@ fn check_top_bar(tab: BrowserTab, width: Int) {
 
 test "on the narrowest touch screens, the top bar is whole and Export fits" {
   (width, height) = each((320, 568), (344, 882))
-  tab = open_phone(width, height)
+  tab = open_touch_screen(width, height)
   check_top_bar(tab, width)
   tab.tap("Export")
   check_fits(tab, role(:dialog), width)
@@ -146,7 +146,7 @@ test "on the narrowest touch screens, the top bar is whole and Export fits" {
 
 test "so is it at every width from there up, with nothing in it over anything else" {
   set_time_limit(120s)
-  tab = open_phone(320, 568)
+  tab = open_touch_screen(320, 568)
   for width in List.filled_by(31, i => 320 + 2 * i) + [390, 412, 480, 600, 768, 896, 897, 1024] {
     tab.resize(width, 700)
     check_top_bar(tab, width)
@@ -158,7 +158,7 @@ test "so is it at every width from there up, with nothing in it over anything el
 
 test "and every part of the page fits the narrowest, with warnings, lists and dialogs showing" {
   set_time_limit(120s)
-  tab = open_phone(320, 568)
+  tab = open_touch_screen(320, 568)
   enter(tab, "Radius", "9999.99")
   tab.tap("Hourglass")
   for (label, text) in [("Radius", "9999.99"), ("Width", "30"), ("X position", "wrong")] {
@@ -182,13 +182,9 @@ test "a seal with the most corners allowed can be edited and exported" {
   set_time_limit(120s)
   points = List.filled_by(100, i => Point.at_angle(tau * F64(i) / 100.0) * F64(400 + i % 2 * 40))
   tab = open_tab("/")
-  tab.click("Your own")
-  tab.type(css("textarea"), "")
-  tab.paste(css("textarea"), points.map(it => "{it.x},{it.y}").join(" "))
-  tab.click("Use this polygon")
+  use_polygon(tab, points.map(it => "{it.x},{it.y}").join(" "))
   expect radii(tab) == ["8.8"]
-  enter(tab, "Radius", "90")
-  tab.click("Same radius for all")
+  set_every_radius(tab, "90")
   enter(tab, "Width", "5")
   for key in ["left", "up", "right", "down"] { tab.press_in(stage, key) }
   for text in ["9000", "440", "800"] { enter(tab, "Shape width", text) }

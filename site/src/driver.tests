@@ -1,5 +1,8 @@
 // Steps and questions for the page tests. Positions are in the design's own coordinates.
-import test_tabs { BrowserTab, css, open_blank_tab, role }
+import json
+import test_tabs { BoundingBox, BrowserTab, css, open_blank_tab, open_tab, role }
+import ./rules/design { Design }
+import ./rules/presets
 
 pub const stage = css("#stage")
 pub const radius_labels = css("#stage .radius-label text")
@@ -55,11 +58,30 @@ pub fn enter(tab: BrowserTab, field: Str, text: Str) {
   tab.press("enter")
 }
 
-pub fn use_polygon(tab: BrowserTab, points: Str) {
+// Opens Your own, and puts this in place of its text.
+pub fn paste_points(tab: BrowserTab, points: Str) {
   tab.click("Your own")
   tab.type(css("textarea"), "")
   tab.paste(css("textarea"), points)
+}
+
+pub fn use_polygon(tab: BrowserTab, points: Str) {
+  paste_points(tab, points)
   tab.click("Use this polygon")
+}
+
+pub fn set_every_radius(tab: BrowserTab, radius: Str) {
+  enter(tab, "Radius", radius)
+  tab.click("Same radius for all")
+}
+
+// Opens the page on a polygon whose corners all have one radius.
+pub fn open_polygon(points: Str, radius: Str, width: Str? = none) -> BrowserTab {
+  tab = open_tab("/")
+  use_polygon(tab, points)
+  set_every_radius(tab, radius)
+  if width is some(text) { enter(tab, "Width", text) }
+  tab
 }
 
 // Where the middle of each match is drawn, to the nearest pixel of the design.
@@ -84,6 +106,8 @@ pub fn corners(tab: BrowserTab) -> List<(F64, F64)> {
   })
 }
 
+pub fn xs(tab: BrowserTab) -> List<F64> { corners(tab).map(it => it.0) }
+
 pub fn size(tab: BrowserTab) -> List<F64> {
   ["Shape width", "Shape height"].filter_map(label => tab.value(role(:field, label)).to_float())
 }
@@ -95,10 +119,43 @@ pub fn select(tab: BrowserTab, name: Str) {
 // All that the panel's fields are explaining.
 pub fn refusal(tab: BrowserTab) -> Text { tab.texts(css(".panel [role=alert]")).join(" ") }
 
-pub fn open_phone(width: Int, height: Int) -> BrowserTab {
+pub fn open_touch_screen(width: Int, height: Int) -> BrowserTab {
   tab = open_blank_tab()
   tab.add_touch_screen()
   tab.resize(width, height)
   tab.visit("/")
   tab
+}
+
+// Until something has been saved, it's the shape that the page opens with.
+pub fn saved_shape(tab: BrowserTab) -> Design {
+  text = tab.stored(:local, "design") else return presets.all[0].design
+  json.try_decode<Design>(text) else panic("the saved shape can't be read")
+}
+
+// Downloads the SVG, the CSS and the DXF, and returns which of them have the inset.
+pub fn downloaded_insets(tab: BrowserTab) -> List<Bool> {
+  before = tab.downloads().size
+  tab.click("Export")
+  for label in ["SVG", "CSS", "DXF"] {
+    tab.click(label)
+    tab.click("Download {label}")
+  }
+
+  tab.click("Close")
+  tab.downloads()[before..].map(file => file.text().lower_ascii().contains("inset"))
+}
+
+// Whether a box is between the frame's left and right sides.
+pub fn is_inside_across(box: BoundingBox, frame: BoundingBox) -> Bool {
+  frame.x <= box.x and box.x + box.width <= frame.x + frame.width
+}
+
+pub fn is_inside(box: BoundingBox, frame: BoundingBox) -> Bool {
+  is_inside_across(box, frame) and frame.y <= box.y and box.y + box.height <= frame.y + frame.height
+}
+
+// Whether a box is between the sides of a window that's this wide.
+pub fn fits_width(box: BoundingBox, width: Int) -> Bool {
+  is_inside_across(box, BoundingBox { ..box, x: 0, width: F64(width) })
 }

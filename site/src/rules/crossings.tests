@@ -1,11 +1,7 @@
 import math { pi }
+import ./samples { polygon }
 
 fn line(from: Point, to: Point) -> Piece { :line(Line.between(from, to)) }
-
-fn polygon(points: [(F64, F64)]) -> List<Piece> {
-  corners = points.map(((x, y)) => Point(x, y))
-  List.filled_by(corners.size, i => line(corners[i], corners[(i + 1) % corners.size]))
-}
 
 // The lower half of a circle whose radius is 5.
 fn bowl(x: F64) -> Piece {

@@ -1,12 +1,4 @@
-import ./piece { Line }
-
-fn polygon(corners: [(F64, F64)]) -> List<Piece> {
-  points = corners.map(((x, y)) => Point(x, y))
-  List.filled_by(
-    points.size,
-    i => Piece.line(Line.between(points[i], points[(i + 1) % points.size])),
-  )
-}
+import ./samples { polygon }
 
 fn circle(x: F64, radius: F64, turning: F64) -> List<Piece> {
   [0.3, 0.3 + pi * turning].map(start_angle => Piece.arc(Arc {

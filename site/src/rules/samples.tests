@@ -2,6 +2,7 @@
 import math { tau }
 import random
 import ./design { Coordinate, Design, Distance, Pixels, Spot, Vertex, distance_near }
+import ./piece { Line, Piece }
 import ./pins { Axis }
 import ./point { Point }
 import ./presets
@@ -15,6 +16,13 @@ pub fn shape(corners: [(Coordinate, Coordinate, Distance)], border: Distance = 0
 // A rectangle of 200 by 100, with its radii clockwise from the top left.
 pub fn card(radii: [Distance], border: Distance = 0) -> Design {
   shape([(0, 0, radii[0]), (200, 0, radii[1]), (200, 100, radii[2]), (0, 100, radii[3])], border)
+}
+
+// A closed path of lines.
+pub fn polygon(corners: [(F64, F64)]) -> List<Piece> {
+  points = corners.map(((x, y)) => Point(x, y))
+  count = points.size
+  List.filled_by(count, i => Piece.line(Line.between(points[i], points[(i + 1) % count])))
 }
 
 pub fn starter(name: Str) -> Design {

@@ -1,5 +1,5 @@
 import test_tabs { css, open_tab, role }
-import ../driver { centers, drag, enter, path }
+import ../driver { centers, downloaded_insets, drag, enter, open_polygon, path }
 
 with test_tabs
 
@@ -22,29 +22,14 @@ test "a border that would cross itself is flagged, and can be narrowed" {
 
 test "a thin arm that tapers is marked and left out of each export, and can be narrowed" {
   points = each("0,-50 18,-50 20,0 200,0 200,200 0,200", "0,200 200,200 200,0 20,0 18,-50 0,-50")
-  tab = open_tab("/")
-  tab.click("Your own")
-  tab.type(css("textarea"), points)
-  tab.click("Use this polygon")
-  enter(tab, "Radius", "0")
-  tab.click("Same radius for all")
-  enter(tab, "Width", "15")
+  tab = open_polygon(points, "0", width: "15")
   expect tab.texts(flag) == ["The border would cross itself."]
   expect tab.count(inner) == 0 and path(tab, "broken") != ""
 
   // The line x = 15 meets the circle of radius 15 around (20, 0).
   expect centers(tab, ".trouble circle") == [(15, 14)]
 
-  tab.click("Export")
-  for label in ["SVG", "CSS", "DXF"] {
-    tab.click(label)
-    tab.click("Download {label}")
-  }
-
-  expect tab.downloads().map(file => file.text().lower_ascii().contains("inset"))
-    == [false, false, false]
-
-  tab.click("Close")
+  expect downloaded_insets(tab) == [false, false, false]
   tab.click("Narrow to fit")
   expect tab.value(role(:field, "Width")) == "9.17"
   expect tab.count(flag) == 0 and tab.count(inner) == 1

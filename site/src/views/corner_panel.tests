@@ -1,5 +1,5 @@
-import test_tabs { css, open_blank_tab, open_tab, role }
-import ../driver { drag, enter, first_radii, radii, swipe }
+import test_tabs { css, open_tab, role }
+import ../driver { drag, enter, first_radii, open_touch_screen, radii, swipe }
 
 with test_tabs
 
@@ -36,9 +36,7 @@ test "a number that's still being typed goes to its own corner" {
 }
 
 test "and so it does when a finger taps another corner" {
-  tab = open_blank_tab()
-  tab.add_touch_screen()
-  tab.visit("/")
+  tab = open_touch_screen(1280, 800)
   tab.type(role(:field, "Radius"), "20")
   swipe(tab, (0, 0), (0, 0))
   expect radii(tab)[..3] == ["40", "20", "48"]

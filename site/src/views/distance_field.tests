@@ -1,7 +1,6 @@
-import json
 import test_tabs { BrowserTab, css, role }
-import ../driver { enter, open_phone, radii, refusal, select }
-import ../rules/design { Design, Pixels }
+import ../driver { enter, open_touch_screen, radii, refusal, saved_shape, select }
+import ../rules/design { Pixels }
 
 with test_tabs
 
@@ -28,7 +27,7 @@ fn exported(tab: BrowserTab) -> Text {
 }
 
 test "a width that a finger slides to isn't overwritten by one that was typed before it" {
-  tab = open_phone(390, 800)
+  tab = open_touch_screen(390, 800)
   tab.type(role(:field, "Width"), "4")
   slide(tab, "Width", 12, 40)
   expect shown(tab, "Width") == "40.00"
@@ -41,7 +40,7 @@ test "a width that a finger slides to isn't overwritten by one that was typed be
 }
 
 test "a width that's typed after the slide is the one that's exported" {
-  tab = open_phone(390, 800)
+  tab = open_touch_screen(390, 800)
   slide(tab, "Width", 12, 40)
   tab.finger_up()
   tab.type(role(:field, "Width"), "4")
@@ -49,7 +48,7 @@ test "a width that's typed after the slide is the one that's exported" {
 }
 
 test "a radius that a finger taps isn't overwritten either" {
-  tab = open_phone(390, 800)
+  tab = open_touch_screen(390, 800)
   tab.type(role(:field, "Radius"), "20")
   slide(tab, "Radius", 146, 146)
   tab.finger_up()
@@ -67,7 +66,7 @@ test "a radius that a finger taps isn't overwritten either" {
 }
 
 test "a touch on the slider that's canceled, as by a scroll, keeps the number that was typed" {
-  tab = open_phone(390, 800)
+  tab = open_touch_screen(390, 800)
   tab.type(role(:field, "Width"), "4")
   slide(tab, "Width", 40, 40)
   tab.cancel_touch()
@@ -75,7 +74,7 @@ test "a touch on the slider that's canceled, as by a scroll, keeps the number th
 }
 
 test "a slide replaces what can't be a number, and leaves nothing to explain" {
-  tab = open_phone(390, 800)
+  tab = open_touch_screen(390, 800)
   give(tab, "Width", -4, each(Way.typed, Way.entered))
   give(tab, "Width", 40, :slid)
   expect exported(tab).contains(`d="M40 40 `) and shown(tab, "Width") == "40.00"
@@ -85,7 +84,7 @@ test "a slide replaces what can't be a number, and leaves nothing to explain" {
 // A screen reader sends these with no pointer, and needn't move the focus. A test can only have it
 // choose the number that the slider already has.
 test "a screen reader's move of the slider replaces what's been typed too" {
-  tab = open_phone(390, 800)
+  tab = open_touch_screen(390, 800)
   give(tab, "Width", each(4, -4), :typed)
   for event in ["input", "change"] { tab.fire_event("Width slider", event) }
   expect exported(tab).contains(`d="M12 40 `) and shown(tab, "Width") == "12.00"
@@ -114,15 +113,11 @@ fn give(tab: BrowserTab, label: Str, number: Int, way: Way) {
   }
 }
 
-fn saved(tab: BrowserTab) -> Design {
-  json.decode<Design>(tab.stored(:local, "design") else panic("nothing is saved"))
-}
-
 // The second number is either a new one, or the one that was there before the first.
 test "of any two ways to give a number, the later is shown, saved and exported" {
   set_time_limit(120s)
   (label, was, first) = (["Radius", "Width"][each(0, 1)], 30, Way.all[each(0..Way.all.size)])
-  tab = open_phone(390, 800)
+  tab = open_touch_screen(390, 800)
   for last in [was, 20] {
     enter(tab, label, "{last}")
     file = exported(tab)
@@ -131,7 +126,7 @@ test "of any two ways to give a number, the later is shown, saved and exported" 
       give(tab, label, 8, first)
       give(tab, label, last, second)
       expect exported(tab) == file and shown(tab, label).to_float() == F64(last)
-      design = saved(tab)
+      design = saved_shape(tab)
       expect Pixels(last)
         == if label == "Width" { design.border } else { design.vertices[1].radius }
     }

@@ -1,5 +1,8 @@
 import test_tabs { BrowserTab, css, open_blank_tab, open_tab, role }
-import ../driver { enter, path, placement, select, selected_label, stage, use_polygon }
+import ../driver {
+  downloaded_insets, enter, is_inside_across, open_polygon, path, placement, select, selected_label,
+  stage,
+}
 import ../rules/formats { Format }
 import ../rules/piece { bounds_of }
 import ../rules/readers { Stroke, read_back }
@@ -24,15 +27,10 @@ test "a flagged inset is in no download, and the dialog says why" {
   enter(tab, "Width", "30")
   tab.click("Export")
   expect tab.texts(css("dialog dd"))[2] == "Left out. The border would cross itself."
-  for label in ["SVG", "CSS", "DXF"] {
-    tab.click(label)
-    tab.click("Download {label}")
-  }
-
-  expect tab.downloads().map(file => file.name) == ["shape.svg", "shape.css", "shape.dxf"]
-  expect not tab.downloads().any(file => file.text().lower_ascii().contains("inset"))
-
   tab.click("Close")
+  expect downloaded_insets(tab) == [false, false, false]
+  expect tab.downloads().map(file => file.name) == ["shape.svg", "shape.css", "shape.dxf"]
+
   tab.click("Narrow to fit")
   tab.click("Export")
   tab.click("Download DXF")
@@ -58,16 +56,6 @@ fn file_of(tab: BrowserTab, format: Str) -> Text {
   // A DXF is so long that only the lines in sight are drawn, as far as its first vertex.
   expect shown == whole or (format == "DXF" and shown.contains(" 42") and whole.starts_with(shown))
   text
-}
-
-fn export_polygon(points: Str, radius: Str, width: Str) -> BrowserTab {
-  tab = open_tab("/")
-  use_polygon(tab, points)
-  enter(tab, "Radius", radius)
-  tab.click("Same radius for all")
-  enter(tab, "Width", width)
-  tab.click("Export")
-  tab
 }
 
 test "fewer decimals shorten a card's files, leave its shape alone, and can be put back" {
@@ -116,7 +104,8 @@ test "a star's size and corners are rounded from their exact values" {
 }
 
 test "the size and the counts are those of the file" {
-  tab = export_polygon("0,0 100,0 100,40.3 0,40.3", "20", "5")
+  tab = open_polygon("0,0 100,0 100,40.3 0,40.3", "20", width: "5")
+  tab.click("Export")
   tab.type("Decimals", "1")
   expect tab.texts(facts) == ["100 × 40.3 px", "4 lines and 4 arcs", "4 lines and 4 arcs"]
   tab.type("Decimals", "0")
@@ -124,7 +113,8 @@ test "the size and the counts are those of the file" {
 }
 
 test "so with fewer than three decimals, they can differ between formats" {
-  tab = export_polygon("0,0 1000,-10 1000,10", "3", "0")
+  tab = open_polygon("0,0 1000,-10 1000,10", "3", width: "0")
+  tab.click("Export")
   expect tab.texts(facts)[1] == "3 lines and 3 arcs"
   tab.type("Decimals", "2")
   expect tab.texts(facts)[1] == "3 lines and 4 arcs"
@@ -133,7 +123,8 @@ test "so with fewer than three decimals, they can differ between formats" {
 }
 
 test "an inset that the decimals would close up is left out, and the dialog says why" {
-  tab = export_polygon("0,0 100,0 60.2,50 100,100 0,100 39.8,50", "0", "10")
+  tab = open_polygon("0,0 100,0 60.2,50 100,100 0,100 39.8,50", "0", width: "10")
+  tab.click("Export")
   tab.type("Decimals", "0")
   expect tab.texts(facts)[2]
     == "Left out. With 0 decimals, the border would cross itself or close up."
@@ -146,7 +137,9 @@ test "an inset that the decimals would close up is left out, and the dialog says
 fn tip_of(strokes: [Stroke]) -> F64 { bounds_of(strokes.filter_map(it => it.piece())).high.x }
 
 test "a sharp tip is where it belongs with no decimals, and the counts include its parts" {
-  (chosen, tab) = (each(Format.svg, Format.css), export_polygon("0,0 300,55 0,110", "30", "4"))
+  chosen = each(Format.svg, Format.css)
+  tab = open_polygon("0,0 300,55 0,110", "30", width: "4")
+  tab.click("Export")
   tab.type("Decimals", "0")
   picture = read_back(chosen, file_of(tab, chosen.label))
   expect tip_of(picture.outer).is_near(163.64, 1.5)
@@ -155,7 +148,8 @@ test "a sharp tip is where it belongs with no decimals, and the counts include i
 }
 
 test "a thin border doesn't come out through a sharp tip" {
-  tab = export_polygon("0,0 240,35 0,70", "15", "1")
+  tab = open_polygon("0,0 240,35 0,70", "15", width: "1")
+  tab.click("Export")
   tab.type("Decimals", "0")
   picture = read_back(:svg, file_of(tab, "SVG"))
   expect tip_of(picture.outer).is_near(151.06, 1.5)
@@ -163,7 +157,8 @@ test "a thin border doesn't come out through a sharp tip" {
 }
 
 test "an inset that would stick out of the file's outline is left out, and the dialog says why" {
-  tab = export_polygon("0,0 100,0 100,60 0,60", "10.6", "0.4")
+  tab = open_polygon("0,0 100,0 100,60 0,60", "10.6", width: "0.4")
+  tab.click("Export")
   tab.type("Decimals", "0")
   svg = file_of(tab, "SVG")
   expect svg.contains(`d="M0 11 A11 11 0 0 1 11 0 L89 0 `) and not svg.contains("inset")
@@ -214,8 +209,7 @@ test "on a phone the choice fits the dialog, and the keys change it and nothing 
   tab.scroll_by(stage, 0, 50)
   view = placement(tab)
   tab.press_in(stage, "e")
-  (field, frame) = (tab.bounding_box("Decimals"), tab.bounding_box(role(:dialog)))
-  expect frame.x <= field.x and field.x + field.width <= frame.x + frame.width
+  expect is_inside_across(tab.bounding_box("Decimals"), tab.bounding_box(role(:dialog)))
   expect not tab.overflows_horizontally(role(:dialog))
   tab.press("tab")
   expect tab.is_focused("Decimals")

@@ -1,19 +1,15 @@
 import json
-import test_tabs { BoundingBox, BrowserTab, css, open_blank_tab, open_tab }
-import ../driver { enter, radii, radius_labels, selected_label, stage, use_polygon }
+import test_tabs { BoundingBox, BrowserTab, css, open_tab }
+import ../driver {
+  is_inside, open_touch_screen, radii, radius_labels, selected_label, set_every_radius, stage,
+  use_polygon,
+}
 import ../rules/presets
 import ../rules/samples { island }
 
 with test_tabs
 
 const selected_handle = css(".radius.selected circle")
-
-fn is_inside(box: BoundingBox, frame: BoundingBox) -> Bool {
-  frame.x <= box.x
-    and box.x + box.width <= frame.x + frame.width
-    and frame.y <= box.y
-    and box.y + box.height <= frame.y + frame.height
-}
 
 fn check_whole_and_apart(tab: BrowserTab) {
   (labels, frame) = (tab.bounding_boxes(radius_labels), tab.bounding_box(stage))
@@ -38,8 +34,7 @@ test "the coupon's radii are apart, and on a phone each shows when it's selected
   tab = open_tab("/")
   tab.resize(1360, 850)
   use_polygon(tab, "0,0 320,0 320,60 290,80 320,100 320,160 0,160 0,100 30,80 0,60")
-  enter(tab, "Radius", "30")
-  tab.click("Same radius for all")
+  set_every_radius(tab, "30")
   for (width, height) in [(1360, 850), (390, 800)] {
     tab.resize(width, height)
     for text in wanted {
@@ -122,9 +117,7 @@ test "and so are those of each starter" {
 test "every name of a freshly chosen starter can be read" {
   set_time_limit(120s)
   (width, height) = each((1280, 800), (900, 380), (390, 800), (360, 640), (320, 568))
-  tab = open_blank_tab()
-  if each(true, false) { tab.add_touch_screen() }
-  tab.visit("/")
+  tab = if each(true, false) { open_touch_screen(1280, 800) } else { open_tab("/") }
   tab.resize(width, height)
   for preset in presets.all {
     tab.click(preset.name)

@@ -1,5 +1,5 @@
 import test_tabs { BrowserTab, css, open_tab, role }
-import ../driver { drag, enter, radii, stage, use_polygon }
+import ../driver { drag, enter, is_inside_across, radii, stage, use_polygon }
 
 with test_tabs
 
@@ -8,7 +8,7 @@ fn check_placed(tab: BrowserTab, label: Str, text: Str) {
   alert = css("[role=alert]", showing: text)
   (box, field) = (tab.bounding_box(alert), tab.bounding_box(role(:field, label)))
   expect 0.0 <= box.y - (field.y + field.height) <= 16.0
-  expect box.x <= field.x and field.x + field.width <= box.x + box.width
+  expect is_inside_across(field, box)
   for other in tab.bounding_boxes(css("input, #stage, button, dl, .verdict")) {
     expect not box.overlaps(other)
   }

@@ -1,12 +1,12 @@
-import test_tabs { BrowserTab, css, open_tab, role }
-import ../driver { corners, enter, path, radius_labels, refusal, select, size, use_polygon }
+import test_tabs { BoundingBox, BrowserTab, css, open_tab, role }
+import ../driver {
+  corners, enter, is_inside, path, radius_labels, refusal, select, size, use_polygon, xs,
+}
 
 with test_tabs
 
 const held = css(".held")
 const free = "It follows these when the shape is resized."
-
-fn xs(tab: BrowserTab) -> List<F64> { corners(tab).map(it => it.0) }
 
 test "choosing a pin moves nothing, is one step of Undo, and starts from the size that's showing" {
   tab = open_tab("/")
@@ -122,11 +122,7 @@ test "the pin lines go under the amber edges, and no line shows inside a label" 
   expect tab.count(radius_labels, showing: "45.88 of 48") == 2
   backings = tab.bounding_boxes(css(".backing"))
   for label in tab.bounding_boxes(radius_labels) {
-    expect backings.any(
-      it => it.x <= label.x
-        and label.x + label.width <= it.x + it.width
-        and it.y <= label.y + 1.0
-        and label.y + label.height - 1.0 <= it.y + it.height
-    )
+    ink = BoundingBox { ..label, y: label.y + 1.0, height: label.height - 2.0 }
+    expect backings.any(backing => is_inside(ink, backing))
   }
 }

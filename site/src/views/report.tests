@@ -1,5 +1,5 @@
 import test_tabs { BrowserTab, css, open_tab }
-import ../driver { enter, radii, select, selected_label, use_polygon }
+import ../driver { enter, open_polygon, radii, select, selected_label, use_polygon }
 
 with test_tabs
 
@@ -32,9 +32,7 @@ test "the table lists every corner, and selects the right one after a sort" {
 
 test "an edge that's short by a hair is explained with enough decimals to see it" {
   tab = open_tab("/")
-  tab.click("Your own")
-  tab.type(css("textarea"), "100,0 0,100 0,0")
-  tab.click("Use this polygon")
+  use_polygon(tab, "100,0 0,100 0,0")
   enter(tab, "Radius", "37.28")
 
   // A takes 37.28 * tan 67.5° = 90.0019 of the edge, and C takes 10.
@@ -48,14 +46,6 @@ test "an edge that's short by a hair is explained with enough decimals to see it
   tab.click("All corners (3)")
   expect tab.texts(css("tbody tr:has(button)"))
     == ["A 37.28 37.279 C–A", "B 10 10", "C 10 9.9998 C–A"]
-}
-
-fn open_polygon(points: Str, radius: Str) -> BrowserTab {
-  tab = open_tab("/")
-  use_polygon(tab, points)
-  enter(tab, "Radius", radius)
-  tab.click("Same radius for all")
-  tab
 }
 
 fn give_radius(tab: BrowserTab, name: Str, radius: Str) {

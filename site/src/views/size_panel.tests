@@ -1,11 +1,12 @@
-import test_tabs { BrowserTab, css, open_tab, role }
-import ../driver { corners, enter, placement, radii, refusal, size, stage, use_polygon }
+import test_tabs { BoundingBox, css, open_tab, role }
+import ../driver {
+  corners, downloaded_insets, enter, is_inside, placement, radii, refusal, size, stage, use_polygon,
+  xs,
+}
 
 with test_tabs
 
 const outline_size = css(".outline-size")
-
-fn xs(tab: BrowserTab) -> List<F64> { corners(tab).map(it => it.0) }
 
 test "a card keeps its notch, radii and border at another size" {
   tab = open_tab("/")
@@ -78,28 +79,15 @@ test "a tab can't be narrowed past its shoulder" {
   expect size(tab)[0] == 480 and tab.is_disabled("Undo") and tab.count(role(:alert)) == 0
 }
 
-// Which of the three formats have the inset.
-fn exported_insets(tab: BrowserTab) -> List<Bool> {
-  before = tab.downloads().size
-  tab.click("Export")
-  for label in ["SVG", "CSS", "DXF"] {
-    tab.click(label)
-    tab.click("Download {label}")
-  }
-
-  tab.click("Close")
-  tab.downloads()[before..].map(file => file.text().lower_ascii().contains("inset"))
-}
-
 test "the inset's flag and the exports follow the size" {
   tab = open_tab("/")
   tab.click("Hourglass")
   enter(tab, "Shape width", "170")
   expect corners(tab)[2] == (167, 170) and corners(tab)[5] == (143, 170)
   expect tab.value(role(:field, "Width")) == "16.00" and tab.count(css(".flag")) == 1
-  expect exported_insets(tab) == [false, false, false]
+  expect downloaded_insets(tab) == [false, false, false]
   enter(tab, "Shape width", "340")
-  expect exported_insets(tab) == [true, true, true] and tab.count(css(".flag")) == 0
+  expect downloaded_insets(tab) == [true, true, true] and tab.count(css(".flag")) == 0
 }
 
 test "a size field says what it takes, and a flat shape says why it can't change" {
@@ -133,10 +121,8 @@ test "a typed size moves the view only if some of the shape would be out of sigh
   for (label, text) in [("Shape width", "2000"), ("Shape height", "9000")] {
     enter(tab, label, text)
     (frame, bar) = (tab.bounding_box(stage), tab.bounding_box(css(".stage-bar")))
-    for it in tab.bounding_boxes(css(".vertex rect")) {
-      expect frame.x <= it.x and it.x + it.width <= frame.x + frame.width
-      expect frame.y <= it.y and it.y + it.height <= bar.y
-    }
+    above_bar = BoundingBox { ..frame, height: bar.y - frame.y }
+    expect tab.bounding_boxes(css(".vertex rect")).all(square => is_inside(square, above_bar))
   }
 }
 

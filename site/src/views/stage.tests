@@ -1,7 +1,7 @@
-import test_tabs { BrowserTab, css, open_blank_tab, open_tab, role }
+import test_tabs { BrowserTab, css, open_tab, role }
 import ../driver {
-  centers, corners, drag, enter, first_radii, hold, on_screen, path, placement, point, radii, size,
-  stage, swipe,
+  centers, corners, drag, enter, first_radii, fits_width, hold, is_inside, on_screen,
+  open_touch_screen, path, placement, point, radii, size, stage, swipe,
 }
 import ../rules/presets
 
@@ -162,9 +162,8 @@ test "it waits at the last size that was allowed, and Escape takes it back" {
 }
 
 fn check_resize_in_sight(tab: BrowserTab) {
-  (handle, frame) = (tab.bounding_box(resize), tab.bounding_box(stage))
-  expect handle.x + handle.width <= frame.x + frame.width
-  expect handle.y + handle.height <= frame.y + frame.height
+  handle = tab.bounding_box(resize)
+  expect is_inside(handle, tab.bounding_box(stage))
   for other in tab.bounding_boxes(css(".hint, .tools, .vertex rect, .vertex text")) {
     expect not handle.overlaps(other)
   }
@@ -173,10 +172,7 @@ fn check_resize_in_sight(tab: BrowserTab) {
 test "Resize is in sight and clear of all else, for each starter and for a tall card" {
   set_time_limit(120s)
   (width, height) = each((1280, 800), (900, 380), (390, 800), (320, 568))
-  tab = open_blank_tab()
-  tab.add_touch_screen()
-  tab.visit("/")
-  tab.resize(width, height)
+  tab = open_touch_screen(width, height)
   for preset in presets.all {
     tab.click(preset.name)
     check_resize_in_sight(tab)
@@ -188,10 +184,7 @@ test "Resize is in sight and clear of all else, for each starter and for a tall 
 }
 
 test "on a phone, a bubble is resized by its fields and by a finger" {
-  tab = open_blank_tab()
-  tab.add_touch_screen()
-  tab.visit("/")
-  tab.resize(390, 800)
+  tab = open_touch_screen(390, 800)
   tab.click("Bubble")
   enter(tab, "Shape width", "300")
   enter(tab, "Shape height", "200")
@@ -203,7 +196,7 @@ test "on a phone, a bubble is resized by its fields and by a finger" {
   }
 
   expect not tab.overflows_horizontally(css("html"))
-  expect tab.bounding_boxes(css(".panel input, .panel select")).all(it => it.x + it.width <= 390.0)
+  expect tab.bounding_boxes(css(".panel input, .panel select")).all(box => fits_width(box, 390))
   check_resize_in_sight(tab)
   (from, to) = resize_by(tab, 100, 60)
   swipe(tab, from, to)

@@ -1,7 +1,6 @@
-import json
 import random
 import test_tabs { BrowserTab, css, open_blank_tab, open_tab, role }
-import ../driver { enter, hold, radii, use_polygon }
+import ../driver { enter, fits_width, hold, open_touch_screen, radii, saved_shape, use_polygon }
 import ../rules/design { Design }
 import ../rules/presets
 
@@ -27,11 +26,6 @@ test "a shape that's been replaced comes back after a reload, as one step of Und
 }
 
 fn earlier_at(place: Int) -> Text { css("[aria-label=Earlier] li:nth-child({place + 1}) button") }
-
-fn saved_shape(tab: BrowserTab) -> Design {
-  text = tab.stored(:local, "design") else return presets.all[0].design
-  json.try_decode<Design>(text) else panic("the saved shape can't be read")
-}
 
 // What Earlier should have, given every shape that was ever replaced by another, oldest first.
 fn owed(replaced: [Design]) -> List<Design> {
@@ -193,12 +187,10 @@ test "the keys reach the list, and stay with a shape as it moves" {
 
 test "a full list is all in sight on a phone, and takes a tap" {
   set_time_limit(120s)
-  tab = open_blank_tab()
-  tab.add_touch_screen()
-  tab.visit("/")
+  tab = open_touch_screen(1280, 800)
   fill_earlier(tab)
   tab.resize(360, 740)
-  expect tab.bounding_boxes(earlier).all(box => box.width >= 32.0 and box.x + box.width <= 360.0)
+  expect tab.bounding_boxes(earlier).all(box => box.width >= 32.0 and fits_width(box, 360))
   expect not tab.overflows_horizontally(css("html"))
   tab.tap(earlier_at(7))
   expect tab.value(role(:field, "Width")) == "2.00"
