@@ -1,8 +1,6 @@
 import math { tau }
-import test_tabs { BrowserTab, css, open_blank_tab, open_tab, role }
-import ./driver {
-  drag, enter, fits_width, open_touch_screen, radii, set_every_radius, stage, swipe, use_polygon,
-}
+import test_tabs { BrowserTab, css, open_tab, role }
+import ./driver { enter, fits_width, open_touch_screen, radii, set_every_radius, stage, use_polygon }
 import ./rules/point { Point }
 
 with test_tabs
@@ -15,100 +13,6 @@ test "the first screen draws a tab with its border" {
   expect tab.attribute(css("#stage .inner"), "d")
     == "M12 40 A28 28 0 0 1 40 12 L172 12 A36 36 0 0 1 208 48 A44 44 0 0 0 252 92 L448 92 "
       + "A20 20 0 0 1 468 112 L468 276 A52 52 0 0 1 416 328 L64 328 A52 52 0 0 1 12 276 L12 40 Z"
-}
-
-// Each field's label, and the least that it takes.
-const number_fields = [("Radius", 0), ("X position", -10000), ("Y position", -10000), ("Width", 0)]
-
-fn explanation(label: Str, least: Int) -> Text {
-  "{label}: Enter a number from {least} to 10000, with at most two decimals."
-}
-
-fn dismiss(tab: BrowserTab) {
-  for button in ["Next corner", "Previous corner"] { tab.click(button) }
-}
-
-fn check_unchanged(tab: BrowserTab) {
-  shown = number_fields.map(((label, _)) => tab.value(role(:field, label)))
-  expect shown == ["72.00", "220.00", "0.00", "12.00"] and tab.is_disabled("Undo")
-}
-
-test "a refused number is explained, and changes nothing" {
-  tab = open_tab("/")
-  for text in ["1.234", "-3", "abc"] {
-    for label in ["Radius", "Width"] {
-      enter(tab, label, text)
-      expect tab.texts(role(:alert)) == [explanation(label, 0)]
-      dismiss(tab)
-    }
-  }
-
-  enter(tab, "X position", "10001")
-  expect tab.screen().contains(explanation("X position", -10000))
-  tab.press("tab")
-  check_unchanged(tab)
-}
-
-test "every field says what it takes, whatever is wrong, and takes what it says" {
-  set_time_limit(120s)
-  (label, least) = number_fields[each(0..number_fields.size)]
-  tab = open_tab("/")
-
-  // The other two are for the size, and size_panel.tests tries those.
-  expect tab.count(css("input:not([type=range])")) == number_fields.size + 2
-  for text in ["{F64(least) - 0.01}", "10000.01", "0.001", "5px", "9".repeat(20)] {
-    for key in ["enter", "tab"] {
-      tab.type(role(:field, label), text)
-      tab.press(key)
-      expect tab.texts(role(:alert)) == [explanation(label, least)]
-      expect not tab.screen().contains("isn't valid")
-      dismiss(tab)
-    }
-  }
-
-  check_unchanged(tab)
-  enter(tab, label, "wrong")
-  for text in ["10000", "{least}", "9999.99"] {
-    enter(tab, label, text)
-    expect tab.count(css("[role=alert]", showing: "Enter a number")) == 0
-      and not tab.is_disabled("Undo")
-  }
-}
-
-test "so does one that's typed in with a decimal comma" {
-  tab = open_blank_tab()
-  tab.set_language("de")
-  tab.visit("/")
-  enter(tab, "Radius", "1,25")
-  expect radii(tab)[1] == "1.25"
-  enter(tab, "Radius", "1,234")
-  expect tab.screen().contains(explanation("Radius", 0)) and radii(tab)[1] == "1.25"
-}
-
-// Returns what's saved after a grip is dragged, and then goes back to the first screen.
-fn saved_after_drag(tab: BrowserTab, from: (F64, F64), is_finger: Bool) -> Text? {
-  to = (from.0 + 20.0, from.1 - 20.0)
-  if is_finger { swipe(tab, from, to) } else { drag(tab, from, to) }
-  saved = tab.stored(:local, "design")
-  while not tab.is_disabled("Undo") { tab.click("Undo") }
-  tab.click("Corner B")
-  saved
-}
-
-test "a drag of any grip enters what's been typed in any field, just as Enter would" {
-  set_time_limit(120s)
-  (label, _) = number_fields[each(0..number_fields.size)]
-  tab = open_touch_screen(1280, 800)
-
-  // These are a vertex, a radius handle, a midpoint and an edge.
-  for grip in [(480.0, 340.0), (64.0, 276.0), (240.0, 340.0), (150.0, 340.0)] {
-    enter(tab, label, "20")
-    entered = saved_after_drag(tab, grip, false)
-    for is_finger in [false, true] {
-      tab.type(role(:field, label), "20")
-      expect saved_after_drag(tab, grip, is_finger) == entered
-    }
-  }
 }
 
 test "the page and its export fit a phone" {

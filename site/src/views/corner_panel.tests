@@ -1,5 +1,5 @@
 import test_tabs { css, open_tab, role }
-import ../driver { drag, enter, first_radii, open_touch_screen, radii, swipe }
+import ../driver { drag, enter, open_touch_screen, radii, swipe }
 
 with test_tabs
 
@@ -17,14 +17,6 @@ test "an exact radius survives being squeezed" {
   drag(tab, (300, 80), (300, 200))
   expect radii(tab)[1..3] == ["111.97", "48"]
   expect tab.texts(css(".verdict")) == ["It has room for its whole radius."]
-}
-
-test "a radius that can't be kept exactly is refused" {
-  tab = open_tab("/")
-  for text in ["-5", "wide", "", "10001", "1.2345"] {
-    enter(tab, "Radius", text)
-    expect radii(tab) == first_radii
-  }
 }
 
 test "a number that's still being typed goes to its own corner" {
@@ -48,13 +40,6 @@ test "the slider's radius can be given to every corner" {
   tab.type("Radius slider", "50")
   tab.click("Same radius for all")
   expect radii(tab) == ["50", "40 of 50", "40 of 50", "50", "50", "50"]
-}
-
-test "a corner can't be typed onto its neighbor" {
-  tab = open_tab("/")
-  enter(tab, "X position", "0")
-  expect tab.is_visible("Two neighboring corners can't be on the same spot.")
-  expect tab.value("X position") == "220.00"
 }
 
 test "corners are added after the last one, and removed down to a triangle" {

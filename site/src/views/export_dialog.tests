@@ -1,8 +1,5 @@
 import test_tabs { BrowserTab, css, open_blank_tab, open_tab, role }
-import ../driver {
-  downloaded_insets, enter, is_inside_across, open_polygon, path, placement, select, selected_label,
-  stage,
-}
+import ../driver { downloaded_insets, enter, is_inside_across, open_polygon, path, placement, select, selected_label, stage }
 import ../rules/formats { Format }
 import ../rules/piece { bounds_of }
 import ../rules/readers { Stroke, read_back }

@@ -1,9 +1,6 @@
 import json
 import test_tabs { BoundingBox, BrowserTab, css, open_tab }
-import ../driver {
-  is_inside, open_touch_screen, radii, radius_labels, selected_label, set_every_radius, stage,
-  use_polygon,
-}
+import ../driver { is_inside, open_touch_screen, radii, radius_labels, selected_label, set_every_radius, stage, use_polygon }
 import ../rules/presets
 import ../rules/samples { island }
 

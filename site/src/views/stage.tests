@@ -1,8 +1,5 @@
 import test_tabs { BrowserTab, css, open_tab, role }
-import ../driver {
-  centers, corners, drag, enter, first_radii, fits_width, hold, is_inside, on_screen,
-  open_touch_screen, path, placement, point, radii, size, stage, swipe,
-}
+import ../driver { centers, corners, drag, enter, first_radii, fits_width, hold, is_inside, on_screen, open_touch_screen, path, placement, point, radii, size, stage, swipe }
 import ../rules/presets
 
 with test_tabs
