@@ -1,6 +1,8 @@
 import math { tau }
 import test_tabs { BrowserTab, css, open_tab, role }
-import ./driver { enter, fits_width, open_touch_screen, radii, set_every_radius, stage, use_polygon }
+import ./driver {
+  enter, fits_width, open_touch_screen, radii, set_every_radius, stage, use_polygon,
+}
 import ./rules/point { Point }
 
 with test_tabs
@@ -48,7 +50,7 @@ test "on the narrowest touch screens, the top bar is whole and Export fits" {
   check_fits(tab, role(:dialog), width)
 }
 
-test "so is it at every width from there up, with nothing in it over anything else" {
+test "the top bar is whole at every width from 320 up, with nothing in it over anything else" {
   set_time_limit(120s)
   tab = open_touch_screen(320, 568)
   for width in List.filled_by(31, i => 320 + 2 * i) + [390, 412, 480, 600, 768, 896, 897, 1024] {
@@ -60,7 +62,7 @@ test "so is it at every width from there up, with nothing in it over anything el
   }
 }
 
-test "and every part of the page fits the narrowest, with warnings, lists and dialogs showing" {
+test "every part of the page fits 320 px, with warnings, lists and dialogs showing" {
   set_time_limit(120s)
   tab = open_touch_screen(320, 568)
   enter(tab, "Radius", "9999.99")
@@ -98,7 +100,7 @@ test "a seal with the most corners allowed can be edited and exported" {
   expect tab.texts(css("dialog dd"))[1..].all(text => text.ends_with(" 100 arcs"))
 }
 
-test "random use doesn't break it" {
+test "random use doesn't break the page" {
   set_time_limit(120s)
   open_tab("/").run_random_steps(60)
 }

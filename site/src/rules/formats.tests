@@ -129,20 +129,26 @@ test "each export of an island reads back as the shape that was fitted" (seed: u
   check_exports(island(seed) else return)
 }
 
-test "so does that of any polygon at all" (corners: [Scribble; 5], border: u8) {
+test "each export of any polygon at all reads back as the shape that was fitted" (
+  corners: [Scribble; 5],
+  border: u8,
+) {
   check_exports(scribble(corners, border % 32) else return)
 }
 
-test "and over the whole range of numbers" (vertices: [Vertex; 4], border: Distance) {
+test "each export reads back as the fitted shape over the whole range of numbers" (
+  vertices: [Vertex; 4],
+  border: Distance,
+) {
   check_exports(Design(vertices, border) catch _ { return })
 }
 
-test "so does an arc that's nearly too small for three decimals" {
+test "an arc that's nearly too small for three decimals reads back as it was fitted" {
   check_exports(shape([(0.05, 0, 0), (0.05, 0.02, 0), (0.05, 0.01, 0.02), (0.04, 0.05, 0.01)]))
   check_exports(shape([(0.05, 0.05, 0.01), (0.1, 0.07, 0.44), (0.1, 0, 0), (0.06, 0.05, 0)]))
 }
 
-test "so do a sliver that's rounded away to nothing, and the largest circle" {
+test "a sliver that's rounded away to nothing, and the largest circle, read back as fitted" {
   check_exports(shape([(0, 0, 9), (0.3, 0.01, 9), (0.61, 0.02, 9)]))
   check_exports(
     shape(
@@ -169,7 +175,7 @@ test "a neck that's been narrowed to fit doesn't cross itself in the SVG" {
 }
 
 // The neck is exactly as wide as its two borders, until one side slides a little along the other.
-test "nor does any neck that's open by less than the exports' last decimal" (
+test "a neck that's open by less than the last decimal doesn't cross itself in any export" (
   slide: u8,
   slips: [i8; 4],
   radius: u8,
@@ -192,7 +198,9 @@ test "nor does any neck that's open by less than the exports' last decimal" (
   expect inset_of(fit(design), width - 0.01) is :sound(_)
 }
 
-test "nor does the widest border that an island has room for" (seed: u32) {
+test "the widest border that an island has room for doesn't cross itself in any export" (
+  seed: u32,
+) {
   set_time_limit(120s)
   var design = island(seed) else return
   design.set_border(120)
@@ -275,7 +283,7 @@ test "an inset that rounding would close up is left out, just as if there were n
   expect bordered == written(format, design, decimals: 0)
 }
 
-test "it's only left out of a file in which it would close up" {
+test "an inset is only left out of a file in which it would close up" {
   expect Format.all.all(format => has_inset(format, rectangle(100, 20.6, 0, 10), 0))
   ledge =
     shape([(0, 0, 0), (100, 0, 0), (100, 20.4, 0), (40, 20.4, 0), (40, 60.6, 0), (0, 60.6, 0)], 10)
@@ -297,13 +305,13 @@ test "with three decimals, the starters' files are what they've always been" {
 }
 
 // The last digit of this bulge changes if the tip moves by a trillionth of a pixel.
-test "and so is a needle's" {
+test "with three decimals, a needle's DXF keeps the last digit of its bulge" {
   needle = shape([(0, 0, 100), (621, 3, 90), (0, 3.76, 80)], 1.25)
   expect written(:dxf, needle).contains("\n-0.99697722\n")
 }
 
 // This digest was taken before an arc could be written in more parts to keep it close.
-test "with fewer, a starter's file that was close enough is what it's always been" {
+test "with fewer decimals, a starter's file that was close enough is what it's always been" {
   var narrow_card = starter("Card")
   narrow_card.resize(narrow_card.box().size().with_length(:across, 240))
   files = Format.all.flat_map(format => [

@@ -173,22 +173,28 @@ test "an island's files are the model's" (seed: u32) {
   check_files(island(seed) else return)
 }
 
-test "so are those of an island with the widest border that it has room for" (seed: u32) {
+test "an island's files are the model's with the widest border that it has room for" (seed: u32) {
   set_time_limit(120s)
   var design = island(seed) else return
   design.set_border(narrow_to_fit(fit(design), 120))
   check_files(design)
 }
 
-test "and of any polygon at all" (corners: [Scribble; 5], border: u8) {
+test "the files of any polygon at all are the model's" (corners: [Scribble; 5], border: u8) {
   check_files(scribble(corners, border % 32) else return)
 }
 
-test "and over the whole range of numbers" (vertices: [Vertex; 4], border: Distance) {
+test "the files are the model's over the whole range of numbers" (
+  vertices: [Vertex; 4],
+  border: Distance,
+) {
   check_files(Design(vertices, border) catch _ { return })
 }
 
-test "and of a shape that's only a few pixels wide" (corners: [(u8, u8, u8); 4], border: u8) {
+test "the files of a shape that's only a few pixels wide are the model's" (
+  corners: [(u8, u8, u8); 4],
+  border: u8,
+) {
   vertices = corners.map(((x, y, radius)) => Vertex {
     spot: design.Spot { x: Pixels.units(Int(x) * 2), y: Pixels.units(Int(y) * 2) },
     radius: Pixels.units(Int(radius)),
@@ -197,7 +203,7 @@ test "and of a shape that's only a few pixels wide" (corners: [(u8, u8, u8); 4],
   check_files(Design(vertices, Pixels.units(Int(border) % 64)) catch _ { return })
 }
 
-test "and of a wedge at any slant, with a thin border" (
+test "the files of a wedge at any slant, with a thin border, are the model's" (
   tip: (i8, i8),
   base: (i8, i8),
   radius: u8,
@@ -217,7 +223,7 @@ test "and of a wedge at any slant, with a thin border" (
   check_files(Design(vertices, Pixels.units(Int(border) * unit / 100 + 1)) catch _ { return })
 }
 
-test "and of a needle, whose tip is nearly a half turn" {
+test "the files of a needle, whose tip is nearly a half turn, are the model's" {
   radius: Distance = each(0.04, 0.4, 0.5, 0.6, 1, 7.5)
   check_files(shape([(0, 0, radius), (1000, -10, 0), (1000, 10, 0)], 0.3))
   check_files(shape([(0, 0, radius), (700, 686, 0), (686, 700, 0)], 0.3))

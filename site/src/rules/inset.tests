@@ -94,7 +94,7 @@ test "an arm that's too thin for both of its borders is flagged" {
   expect cause(chimney(each(10, 10.01, 30))) == :crosses_itself
 }
 
-test "so is one that tapers, from the moment that its end is lost" {
+test "an arm that tapers is flagged from the moment that its end is lost" {
   expect cause(tapered_chimney(9.17)) is none
   expect cause(tapered_chimney(8, radius: 20)) is none
   expect cause(tapered_chimney(15, radius: 20)) == :crosses_itself
@@ -102,7 +102,7 @@ test "so is one that tapers, from the moment that its end is lost" {
   expect cause(tapered_chimney(each(9.18, 9.2, 15))) == :crosses_itself
 }
 
-test "so is one that tapers by a hair" {
+test "a thin arm that tapers by a hair is flagged" {
   design =
     shape([(0, -500, 0), (19.99, -500, 0), (20, 0, 0), (200, 0, 0), (200, 200, 0), (0, 200, 0)], 15)
   expect cause(design) == :crosses_itself
@@ -124,7 +124,7 @@ test "a second corner only makes an arm if it's outward" {
   expect cause(spike((40, each(-4, -2), 0), 10)) is none
 }
 
-test "and only once nothing is left of it" {
+test "a second outward corner only makes an arm once nothing is left of it" {
   expect radii(spike((80, -12, 1000), 10)) == [990.0]
   expect cause(spike((80, -12, 1000), 15)) == :crosses_itself
 }
@@ -245,7 +245,7 @@ test "a neck between two inward corners is flagged just when the borders meet" (
   check_neck(posed(points, pose, radius, 0), across, further)
 }
 
-test "so is a neck between an inward corner and a side" (
+test "a neck between an inward corner and a side is flagged just when the borders meet" (
   gap: u8,
   pose: Pose,
   radius: u8,
@@ -256,7 +256,13 @@ test "so is a neck between an inward corner and a side" (
   check_neck(posed(points, pose, radius, 0), tip.x + F64(radius) / 4.0, further)
 }
 
-test "so is a neck that's a corridor" (gap: u8, length: u8, pose: Pose, radius: u8, further: u8) {
+test "a neck that's a corridor is flagged just when the borders meet" (
+  gap: u8,
+  length: u8,
+  pose: Pose,
+  radius: u8,
+  further: u8,
+) {
   (x, y) = (F64(length) + 1.0, (F64(gap) + 1.0) / 2.0)
   lobe: List<Point> = [
     Point(x, -y),
@@ -314,12 +320,15 @@ test "a sound inset is closed, even and uncrossed, and skips no arm" (
   check_if_sound(star(corners, border % 64) else return)
 }
 
-test "so is that of any polygon at all" (corners: [Scribble; 5], border: u8) {
+test "a sound inset of any polygon at all is closed, even and uncrossed, and skips no arm" (
+  corners: [Scribble; 5],
+  border: u8,
+) {
   set_time_limit(120s)
   check_if_sound(scribble(corners, border % 64) else return)
 }
 
-test "and that of an island" (seed: u32) {
+test "an island's sound inset is closed, even and uncrossed, and skips no arm" (seed: u32) {
   set_time_limit(120s)
   check_if_sound(island(seed) else return)
 }
@@ -329,7 +338,11 @@ test "a thin border is never flagged in a roomy shape" (corners: [Scribble; 8], 
   expect cause(star(gentle, border % 20) else return) is none
 }
 
-test "a corner that's very nearly straight doesn't upset it" (rise: i8, radius: u8, border: u8) {
+test "a corner that's very nearly straight doesn't flag the inset" (
+  rise: i8,
+  radius: u8,
+  border: u8,
+) {
   bump = Pixels.units(Int(rise))
   design = shape(
     [(0, 0, 9999), (3000, bump, Pixels(radius)), (9000, 0, 5), (4000, 9000, 0)],

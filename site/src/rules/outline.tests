@@ -24,7 +24,9 @@ test "a triangle with huge radii becomes its incircle" {
   expect radii(shape([(0, 0, 999), (400, 0, 999), (0, 300, 999)])) == [100.0, 100.0, 100.0]
 }
 
-test "and all three of its edges hold it back, whatever its angles" (vertices: [Vertex; 3]) {
+test "a triangle with huge radii is held back by all three edges, whatever its angles" (
+  vertices: [Vertex; 3],
+) {
   outline = fit(Design(vertices.map(it => Vertex { ..it, radius: 10_000 }), 0) catch _ { return })
   if outline.corners.all(corner => corner.can_be_rounded()) {
     expect outline.crowded_edges() == [0, 1, 2]
@@ -37,7 +39,7 @@ test "arcs that fit exactly aren't squeezed" {
   expect fit(card([50, 50, 50, 50.01])).crowded_edges() == [3]
 }
 
-test "nor are they on a slanted edge" {
+test "arcs that fit exactly on a slanted edge aren't squeezed" {
   pill = shape([(40, 0, 50), (340, 0, 50), (300, 100, 50), (0, 100, 50)])
   expect fit(pill).crowded_edges().is_empty()
 }
@@ -55,7 +57,7 @@ test "half of a trapezoid's height is a radius that just fits, however its ends 
   expect fit(pill).crowded_edges() == [1]
 }
 
-test "and so it is however thin and long it is, and wherever it lies" (
+test "half of a trapezoid's height just fits, however thin and long it is and wherever it lies" (
   slant: u16,
   size: u8,
   origin: (i16, i16),
@@ -77,7 +79,7 @@ test "and so it is however thin and long it is, and wherever it lies" (
   expect fit(needle).crowded_edges() == [3]
 }
 
-test "so is it at the tip of a needle" {
+test "a radius that fits exactly at the tip of a needle isn't squeezed" {
   needle = shape([(0, 0, 1), (10_000, 0, 0), (10_000, 2, 0), (9000, 2, 1)])
   expect fit(needle).crowded_edges().is_empty()
 }
@@ -137,7 +139,7 @@ test "a radius is as asked, unless the edge that it names is full" (corners: [Sc
   }
 }
 
-test "it doesn't matter which way the corners are listed" (corners: [Scribble; 6]) {
+test "the arcs are the same whichever way the corners are listed" (corners: [Scribble; 6]) {
   forward = fit(scribble(corners) else return).corners
   backward = fit(scribble(corners.reversed()) else return).corners.reversed()
   for index, corner in forward { expect corner.reach().is_near(backward[index].reach(), 1e-4) }
@@ -156,7 +158,9 @@ test "the tangent that the proof relies on is in range for any turn" (turn: i16)
   }
 }
 
-test "and so it is at each corner of any design" (vertices: [Vertex; 5]) {
+test "the tangent that the proof relies on is in range at each corner of any design" (
+  vertices: [Vertex; 5],
+) {
   expect fit(Design(vertices, 0) catch _ { return }).corners.all(has_sane_tangent)
 }
 
@@ -205,6 +209,6 @@ test "the arcs that are drawn match a plain model" (corners: [Scribble; 6]) {
   check_against_model(scribble(corners) else return)
 }
 
-test "and they do over the whole range of numbers" (vertices: [Vertex; 5]) {
+test "the arcs match a plain model over the whole range of numbers" (vertices: [Vertex; 5]) {
   check_against_model(Design(vertices, 0) catch _ { return })
 }

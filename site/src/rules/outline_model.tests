@@ -145,7 +145,7 @@ test "the edges that are amber and explained are just those that hold a corner b
 
 // No exact model can cover other angles. A nudge is left out, since it can bring two edges so close
 // to a tie that either answer is right.
-test "at any angles, they don't depend on where the corners start or which way they go" (
+test "at any angles, the amber edges don't depend on where the corners start or which way they go" (
   corners: [Scribble; 6],
   radius: u8,
 ) {

@@ -18,7 +18,7 @@ test "a path may touch the outline, or be a hundredth outside it" {
   expect sticks_out(polygon([(5, -0.0101), (95, 5), (50, 50)]), square)
 }
 
-test "beyond a corner, that's measured from the corner" {
+test "beyond a corner of the outline, the hundredth is measured from that corner" {
   expect not sticks_out(polygon([(-0.007, -0.007), (50, 5), (5, 50)]), square)
   expect sticks_out(polygon([(-0.008, -0.008), (50, 5), (5, 50)]), square)
 }

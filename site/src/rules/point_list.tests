@@ -29,7 +29,7 @@ test "each mistake is named" {
   )
 }
 
-test "no text makes it panic" (text: Text) {
+test "no text makes the reader panic" (text: Text) {
   _ = read_polygon(text) catch problem { expect not problem.message().is_empty() }
 }
 

@@ -71,7 +71,7 @@ test "saved text whose corners don't follow from its starting shape isn't read" 
   expect json.try_decode<Design>(saved.replace(`,{"x":0.00,"y":100.00}]`, "]")) is none
 }
 
-// The model follows the ticket's words, in hundredths. A float holds these halves exactly.
+// The model follows the README's words, in hundredths. A float holds these halves exactly.
 fn model_axis(places: [Int], pins: [Pin], length: Int) -> List<Int> {
   (low, high) = (places.sorted()[0], places.sorted()[places.size - 1])
   List.filled_by(places.size, i => {

@@ -50,7 +50,7 @@ fn grow_slowly(edges: [Amount], wants: [Amount]) -> List<Int> {
   sizes
 }
 
-test "it matches growing the arcs slowly" (sides: [(u8, u8); 5]) {
+test "the sharing matches growing the arcs slowly" (sides: [(u8, u8); 5]) {
   edges: List<Amount> = sides.map(side => Amount(Int(side.0) * 10_000))
   wants: List<Amount> = sides.map(side => Amount(Int(side.1) * 10_000))
   slow = grow_slowly(edges, wants)

@@ -27,7 +27,7 @@ test "a number that's still being typed goes to its own corner" {
   expect tab.value(role(:field, "Radius")) == "40.00"
 }
 
-test "and so it does when a finger taps another corner" {
+test "a number that's still being typed goes to its own corner when a finger taps another" {
   tab = open_touch_screen(1280, 800)
   tab.type(role(:field, "Radius"), "20")
   swipe(tab, (0, 0), (0, 0))

@@ -47,7 +47,7 @@ test "a width that's typed after the slide is the one that's exported" {
   expect exported(tab).contains(`d="M4 40 A36 36 `)
 }
 
-test "a radius that a finger taps isn't overwritten either" {
+test "a radius that a finger taps isn't overwritten by one that was typed before it" {
   tab = open_touch_screen(390, 800)
   tab.type(role(:field, "Radius"), "20")
   slide(tab, "Radius", 146, 146)
@@ -83,7 +83,7 @@ test "a slide replaces what can't be a number, and leaves nothing to explain" {
 
 // A screen reader sends these with no pointer, and needn't move the focus. A test can only have it
 // choose the number that the slider already has.
-test "a screen reader's move of the slider replaces what's been typed too" {
+test "a screen reader's move of the slider replaces what's been typed" {
   tab = open_touch_screen(390, 800)
   give(tab, "Width", each(4, -4), :typed)
   for event in ["input", "change"] { tab.fire_event("Width slider", event) }

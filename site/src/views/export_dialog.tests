@@ -1,5 +1,8 @@
 import test_tabs { BrowserTab, css, open_blank_tab, open_tab, role }
-import ../driver { downloaded_insets, enter, is_inside_across, open_polygon, path, placement, select, selected_label, stage }
+import ../driver {
+  downloaded_insets, enter, is_inside_across, open_polygon, path, placement, select, selected_label,
+  stage,
+}
 import ../rules/formats { Format }
 import ../rules/piece { bounds_of }
 import ../rules/readers { Stroke, read_back }
@@ -109,7 +112,7 @@ test "the size and the counts are those of the file" {
   expect tab.texts(facts) == ["100 × 40 px", "2 lines and 4 arcs", "2 lines and 4 arcs"]
 }
 
-test "so with fewer than three decimals, they can differ between formats" {
+test "with fewer than three decimals, the counts can differ between formats" {
   tab = open_polygon("0,0 1000,-10 1000,10", "3", width: "0")
   tab.click("Export")
   expect tab.texts(facts)[1] == "3 lines and 3 arcs"
@@ -166,7 +169,7 @@ test "an inset that would stick out of the file's outline is left out, and the d
   expect file_of(tab, "SVG").contains(`d="M0.4 10.6 A10.2 10.2 0 0 1 10.6 0.4 `)
 }
 
-test "the choice isn't part of the shape, and outlasts a reload" {
+test "the choice of decimals isn't part of the shape, and outlasts a reload" {
   tab = open_tab("/")
   tab.click("Export")
   whole = file_of(tab, "SVG")
@@ -182,7 +185,7 @@ test "the choice isn't part of the shape, and outlasts a reload" {
   expect tab.value("Decimals") == "0"
 }
 
-test "another tab's choice is followed, and costs this one no Undo" {
+test "another tab's choice of decimals is followed, and costs this one no Undo" {
   (tab, other) = (open_tab("/"), open_tab("/"))
   for button in ["Star", "Export"] { tab.click(button) }
   other.click("Export")
@@ -192,7 +195,7 @@ test "another tab's choice is followed, and costs this one no Undo" {
   expect tab.is_enabled("Undo")
 }
 
-test "a saved choice that can't be read is 3" {
+test "a saved choice of decimals that can't be read is 3" {
   tab = open_blank_tab()
   tab.store(:local, "decimals", each("4", "-1", "1.5", "none"))
   tab.visit("/")
@@ -200,7 +203,7 @@ test "a saved choice that can't be read is 3" {
   expect tab.value("Decimals") == "3" and tab.texts(facts)[0] == "480 × 340 px"
 }
 
-test "on a phone the choice fits the dialog, and the keys change it and nothing else" {
+test "on a phone Decimals fits the dialog, and the keys change it and nothing else" {
   tab = open_tab("/")
   tab.resize(each(390, 320), 800)
   tab.scroll_by(stage, 0, 50)

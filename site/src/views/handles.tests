@@ -1,6 +1,9 @@
 import json
 import test_tabs { BoundingBox, BrowserTab, css, open_tab }
-import ../driver { is_inside, open_touch_screen, radii, radius_labels, selected_label, set_every_radius, stage, use_polygon }
+import ../driver {
+  is_inside, open_touch_screen, radii, radius_labels, selected_label, set_every_radius, stage,
+  use_polygon,
+}
 import ../rules/presets
 import ../rules/samples { island }
 
@@ -99,7 +102,7 @@ test "labels are whole, apart and beside their handles, wherever a shape is pann
   }
 }
 
-test "and so are those of each starter" {
+test "each starter's labels are whole, apart and beside their handles" {
   set_time_limit(120s)
   (width, height) = each((1280, 800), (390, 800))
   tab = open_tab("/")

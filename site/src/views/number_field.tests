@@ -84,7 +84,7 @@ test "every field says what it takes, whatever is wrong, and takes what it says"
   }
 }
 
-test "so does one that's typed in with a decimal comma" {
+test "a field takes a decimal comma, and says what it takes if there are three decimals" {
   tab = open_blank_tab()
   tab.set_language("de")
   tab.visit("/")
@@ -149,7 +149,7 @@ test "each field's refusal is under its row at any size, and goes when that fiel
   expect explained(tab).is_empty()
 }
 
-test "so is a position that's refused for being a neighbor's" {
+test "a position that's refused for being a neighbor's is explained under its row" {
   (label, taken) = each(("X position", "0"), ("Y position", "80"))
   tab = open_tab("/")
   enter(tab, label, "wrong")
@@ -164,7 +164,7 @@ test "so is a position that's refused for being a neighbor's" {
   expect explained(tab).is_empty()
 }
 
-test "so is a size, whether it's no number or doesn't suit the shape" {
+test "a refused size is explained under its row, whether it's no number or doesn't suit the shape" {
   set_time_limit(120s)
   (width, height) = each((1280, 800), (900, 380), (360, 740))
   tab = open_tab("/")

@@ -1,5 +1,7 @@
 import test_tabs { BoundingBox, BrowserTab, css, open_tab, role }
-import ../driver { corners, enter, is_inside, path, radius_labels, refusal, select, size, use_polygon, xs }
+import ../driver {
+  corners, enter, is_inside, path, radius_labels, refusal, select, size, use_polygon, xs,
+}
 
 with test_tabs
 

@@ -1,5 +1,8 @@
 import test_tabs { BoundingBox, css, open_tab, role }
-import ../driver { corners, downloaded_insets, enter, is_inside, placement, radii, refusal, size, stage, use_polygon, xs }
+import ../driver {
+  corners, downloaded_insets, enter, is_inside, placement, radii, refusal, size, stage, use_polygon,
+  xs,
+}
 
 with test_tabs
 

@@ -1,5 +1,8 @@
 import test_tabs { BrowserTab, css, open_tab, role }
-import ../driver { centers, corners, drag, enter, first_radii, fits_width, hold, is_inside, on_screen, open_touch_screen, path, placement, point, radii, size, stage, swipe }
+import ../driver {
+  centers, corners, drag, enter, first_radii, fits_width, hold, is_inside, on_screen,
+  open_touch_screen, path, placement, point, radii, size, stage, swipe,
+}
 import ../rules/presets
 
 with test_tabs
@@ -142,7 +145,7 @@ test "a drag of Resize shows the size and the shape as it goes, and is one step 
   expect corners(tab) == before
 }
 
-test "it waits at the last size that was allowed, and Escape takes it back" {
+test "a drag of Resize waits at the last size that was allowed, and Escape takes it back" {
   tab = open_tab("/")
   (from, to) = resize_by(tab, -200, -40)
   hold(tab, from, to)
