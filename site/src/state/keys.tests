@@ -1,5 +1,8 @@
 import test_tabs { css, open_tab, role }
-import ../driver { drag, enter, first_radii, hold, on_screen, placement, point, radii, stage }
+import ../driver {
+  corners, drag, enter, first_radii, hold, on_screen, placement, point, radii, refusal, select,
+  stage, use_polygon,
+}
 
 with test_tabs
 
@@ -122,4 +125,22 @@ test "each length that shows under the pointer is in the panel, for both ends of
     tab.press("n")
     expect tab.texts(css(".lengths dd")).first() == length
   }
+}
+
+test "Ctrl+Z undoes a change, and Ctrl+Y redoes it" {
+  tab = open_tab("/")
+  enter(tab, "Width", "5")
+  for (key, width) in [("ctrl+z", "12.00"), ("ctrl+y", "5.00")] {
+    tab.press_in(stage, key)
+    expect tab.value(role(:field, "Width")) == width
+  }
+}
+
+test "an arrow key can't move a corner onto its neighbor, and a toast says so" {
+  tab = open_tab("/")
+  use_polygon(tab, "0,0 1,0 0,50")
+  select(tab, "A")
+  tab.press_in(stage, "right")
+  expect corners(tab) == [(0, 0), (1, 0), (0, 50)] and refusal(tab) == ""
+  expect tab.has_text(css(".toast"), "Two neighboring corners can't be on the same spot.")
 }

@@ -1,5 +1,5 @@
 import test_tabs { css, open_tab, role }
-import ../driver { drag, enter, open_touch_screen, radii, swipe }
+import ../driver { corners, drag, enter, open_touch_screen, radii, select, swipe, use_polygon }
 
 with test_tabs
 
@@ -51,4 +51,23 @@ test "corners are added after the last one, and removed down to a triangle" {
   for _ in 0..5 { tab.click("Remove this corner") }
   expect tab.texts(css(".vertex")) == ["A", "B", "C"]
   expect tab.is_visible("A shape needs at least three corners.")
+}
+
+test "the panel says why a sharp, a straight or a folded corner has no arc" {
+  verdict = css(".verdict")
+  tab = open_tab("/")
+  enter(tab, "Radius", "0")
+  expect tab.texts(verdict) == ["It's a sharp corner."] and tab.is_visible("Short edges (0)")
+  expect tab.is_visible(
+    "Every edge has room. Make a corner rounder to see it share one with its neighbor."
+  )
+
+  tab.click("Add a corner")
+  expect tab.texts(css(".panel h2"))[0] == "Corner C" and corners(tab)[2] == (220, 40)
+  expect tab.texts(verdict) == ["It's in a straight line. Move it to round it."]
+
+  use_polygon(tab, "0,0 200,0 100,0 0,100")
+  select(tab, "B")
+  expect tab.texts(css(".angle")) == ["0° folded"] and tab.value(role(:field, "Radius")) == "10.00"
+  expect tab.texts(verdict) == ["Its edges fold back, so no arc fits."]
 }

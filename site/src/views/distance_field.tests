@@ -1,5 +1,5 @@
-import test_tabs { BrowserTab, css, role }
-import ../driver { enter, open_touch_screen, radii, refusal, saved_shape, select }
+import test_tabs { BrowserTab, css, open_tab, role }
+import ../driver { enter, open_touch_screen, radii, refusal, saved_shape, select, use_polygon }
 import ../rules/design { Pixels }
 
 with test_tabs
@@ -89,6 +89,20 @@ test "a screen reader's move of the slider replaces what's been typed" {
   for event in ["input", "change"] { tab.fire_event("Width slider", event) }
   expect exported(tab).contains(`d="M12 40 `) and shown(tab, "Width") == "12.00"
   expect refusal(tab) == ""
+}
+
+fn slider_ends(tab: BrowserTab) -> List<F64> {
+  ["Radius slider", "Width slider"].filter_map(slider => tab.attribute(slider, "max")?.to_float())
+}
+
+test "the sliders' ends and steps follow the shape's size" {
+  tab = open_tab("/")
+  expect slider_ends(tab) == [240, 120]
+  use_polygon(tab, "0,0 24,0 24,10 0,10")
+  expect radii(tab) == ["1", "1", "1", "1"] and shown(tab, "Width") == "0.30"
+  expect slider_ends(tab) == [12, 6]
+  for slider in ["Radius slider", "Width slider"] { tab.press_in(slider, "right") }
+  expect radii(tab) == ["1.1", "1", "1", "1"] and shown(tab, "Width") == "0.40"
 }
 
 type Way = typed | entered | slid | tapped | dragged

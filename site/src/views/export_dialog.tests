@@ -169,6 +169,53 @@ test "an inset that would stick out of the file's outline is left out, and the d
   expect file_of(tab, "SVG").contains(`d="M0.4 10.6 A10.2 10.2 0 0 1 10.6 0.4 `)
 }
 
+// The `d` of each path in the SVG.
+fn svg_paths(tab: BrowserTab) -> List<Text> {
+  file_of(tab, "SVG").split_text(` d="`).list()[1..].map(rest => Text(rest.cut('"').0))
+}
+
+test "an outline that crosses itself is exported with a warning, and with no inset" {
+  tab = open_polygon("0,0 100,100 100,0 0,100", "0", width: "5")
+  tab.click("Export")
+  expect tab.texts(facts)[1..]
+    == ["4 lines and 0 arcs, crossing itself", "Left out. The outline crosses itself."]
+  expect svg_paths(tab) == ["M0 0 L100 100 L100 0 L0 100 L0 0 Z"]
+  bordered = file_of(tab, "SVG")
+  tab.click("Close")
+  enter(tab, "Width", "0")
+  tab.click("Export")
+  expect file_of(tab, "SVG") == bordered
+  expect tab.texts(facts)[2] == "None, since the border's width is 0"
+}
+
+test "an inset that's 0.04 px tall is left out with one decimal, and kept with two" {
+  tab = open_polygon("0,0 100,0 100,20.04 0,20.04", "0", width: "10")
+  expect tab.count(css(".flag")) == 0
+  tab.click("Export")
+  tab.type("Decimals", "1")
+  expect tab.texts(facts)[0] == "100 × 20 px" and svg_paths(tab).size == 1
+  expect tab.texts(facts)[2]
+    == "Left out. With 1 decimal, the border would cross itself or close up."
+  tab.type("Decimals", "2")
+  expect tab.texts(facts)[0] == "100 × 20.04 px"
+  expect svg_paths(tab)[1] == "M10 10 L90 10 L90 10.04 L10 10.04 L10 10 Z"
+}
+
+test "with three decimals in the file, the dialog's size has two" {
+  tab = open_tab("/")
+  for button in ["Star", "Export"] { tab.click(button) }
+  expect tab.texts(facts)[0] == "349.14 × 334.28 px"
+  expect file_of(tab, "SVG").contains(`width="349.143" height="334.278"`)
+}
+
+test "fewer decimals can close a narrow slot in the outline, with no warning" {
+  tab = open_polygon("0,0 49.8,0 49.8,30 50.2,30 50.2,0 100,0 100,60 0,60", "0", width: "0")
+  tab.click("Export")
+  tab.type("Decimals", "0")
+  expect tab.texts(facts)[1] == "7 lines and 0 arcs" and tab.count(css("dialog .danger")) == 0
+  expect svg_paths(tab) == ["M0 0 L50 0 L50 30 L50 0 L100 0 L100 60 L0 60 L0 0 Z"]
+}
+
 test "the choice of decimals isn't part of the shape, and outlasts a reload" {
   tab = open_tab("/")
   tab.click("Export")

@@ -109,6 +109,21 @@ test "Shift snaps to tens, and Alt stops a vertex from lining up" {
   expect centers(tab, ".vertex.selected rect") == [(x, y)]
 }
 
+test "the hint says what the handle under the pointer does, or that the handles are hidden" {
+  tab = open_tab("/")
+  for (x, y, hint) in [
+    (0.0, 0.0, "Drag to move A. Shift snaps to tens, and Alt stops it lining up."),
+    (40.0, 40.0, "Pull away from A to make it rounder."),
+    (240.0, 340.0, "Drag out a new corner."),
+  ] {
+    point(tab, x, y)
+    expect tab.texts(css(".hint")) == [hint]
+  }
+
+  tab.click("Hide the handles")
+  expect tab.texts(css(".hint")) == ["Show the handles to go on dragging."]
+}
+
 test "scrolling pans" {
   tab = open_tab("/")
   before = placement(tab)
