@@ -1,10 +1,12 @@
 // The files that a drawing can be exported as. Each is moved so that it just touches both axes.
 import ./decimals { Decimals, length_text, most_decimals }
 import ./drawing { Drawing }
+import ./grid { Grid, Segment, bulge_text }
 import ./overhang { sticks_out }
 import ./path_data { path_text }
 import ./point { Point }
-import ./rounding { Grid, Segment, bulge_text }
+import ./redrawing { is_simple, redrawn }
+import ./segments { segments_of }
 import ./words
 
 pub table Format | label: Str | hint: Str {
@@ -33,14 +35,14 @@ pub type Export {
 
 pub fn Export.new(drawing: Drawing, format: Format, decimals: Decimals) -> Export {
   claim result.grid.decimals == decimals
-  claim identical(result.outer, result.grid.segments(drawing.outer))
+  claim identical(result.outer, segments_of(drawing.outer, result.grid))
 
   // A flagged inset is never let in. A sound one is only left out if fewer decimals would spoil it.
   claim if drawing.inner is none { result.inner is none }
   claim if drawing.inner is some(path) {
-    segments = result.grid.segments(path.pieces)
-    is_inside = not sticks_out(result.grid.drawn(segments), result.grid.drawn(result.outer))
-    if decimals == most_decimals or (result.grid.draws_simply(segments) and is_inside) {
+    segments = segments_of(path.pieces, result.grid)
+    is_inside = not sticks_out(redrawn(segments, result.grid), redrawn(result.outer, result.grid))
+    if decimals == most_decimals or (is_simple(redrawn(segments, result.grid)) and is_inside) {
       identical(result.inner, some(segments))
     } else {
       result.inner is none
@@ -51,8 +53,8 @@ pub fn Export.new(drawing: Drawing, format: Format, decimals: Decimals) -> Expor
   claim (result.damage is not none) == (drawing.inner is not none and result.inner is none)
 
   grid = Grid(if format == :dxf { :polyline } else { :path }, drawing.bounds, decimals)
-  outer = grid.segments(drawing.outer)
-  inner = drawing.inner.map(path => grid.segments(path.pieces))
+  outer = segments_of(drawing.outer, grid)
+  inner = drawing.inner.map(path => segments_of(path.pieces, grid))
   damage = if inner is some(segments) { damage_to(segments, outer, grid) } else { none }
   Export {
     format,
@@ -67,8 +69,8 @@ pub fn Export.new(drawing: Drawing, format: Format, decimals: Decimals) -> Expor
 // A drawing's inset has only been searched for crossings as the most decimals would round it.
 fn damage_to(inner: [Segment], outer: [Segment], grid: Grid) -> Damage? {
   if grid.decimals == most_decimals { return none }
-  if not grid.draws_simply(inner) { return :closed_up }
-  if sticks_out(grid.drawn(inner), grid.drawn(outer)) { :sticking_out } else { none }
+  if not is_simple(redrawn(inner, grid)) { return :closed_up }
+  if sticks_out(redrawn(inner, grid), redrawn(outer, grid)) { :sticking_out } else { none }
 }
 
 pub fn Export.text(self) -> Text {

@@ -5,11 +5,14 @@
 // point. Where facing sides have passed through each other, the inset is flagged.
 import math { pi }
 import ./crossings { SimplePath, meetings, self_crossings }
+import ./decimals { most_decimals }
 import ./design { Distance, Pixels }
+import ./grid { Grid, Notation }
 import ./outline { Outline }
-import ./piece { Piece, bounds_of }
-import ./point { Point }
-import ./rounding { crossings_once_rounded, widest_gap }
+import ./piece { Piece, bounds_of, widest_gap }
+import ./point { Bounds, Point }
+import ./redrawing { redrawn }
+import ./segments { segments_of }
 
 // What rounding can take off a distance.
 const noise = 1e-9
@@ -90,6 +93,17 @@ pub fn narrow_to_fit(outline: Outline, flagged_width: Distance) -> Distance {
   }
 
   Pixels.units(fitting)
+}
+
+// Where a closed path would cross itself in some format, with the most decimals.
+fn crossings_once_rounded(path: [Piece], bounds: Bounds) -> List<Point> {
+  for notation in Notation.all {
+    grid = Grid(notation, bounds, most_decimals)
+    found = self_crossings(redrawn(segments_of(path, grid), grid), shortest_loop: widest_gap)
+    if not found.is_empty() { return found }
+  }
+
+  []
 }
 
 // A moved piece can only come too near the outline by crossing another, so a slice's middle speaks

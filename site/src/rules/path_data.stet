@@ -1,8 +1,9 @@
 // Writes lines and arcs as the `d` of an SVG path.
 import ./decimals { most_decimals }
+import ./grid { Grid, Segment }
 import ./piece { Piece }
 import ./point { Point }
-import ./rounding { Grid, Segment, end_to_end }
+import ./segments { end_to_end }
 
 // The page's own pictures have the most decimals, whatever an export keeps.
 const plane = Grid { notation: :path, origin: Point(0, 0), decimals: most_decimals }

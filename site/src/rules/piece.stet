@@ -3,6 +3,9 @@
 import math { pi, tau }
 import ./point { Bounds, Point }
 
+// Slivers that are too short to export are dropped, so a joint may be out by this much.
+pub const widest_gap = 0.01
+
 pub data Line { from: Point, heading: Point, length: F64 }
 pub data Arc { center: Point, radius: F64, start_angle: F64, sweep: F64 }
 pub type Piece = line(Line) | arc(Arc)
@@ -50,6 +53,8 @@ pub fn Piece.between(self, from: F64, to: F64) -> Piece {
     })
   }
 }
+
+pub fn Piece.halves(self) -> List<Piece> { [@between(0.0, 0.5), @between(0.5, 1.0)] }
 
 pub fn Piece.fraction_nearest(self, point: Point) -> F64 {
   if @length() == 0.0 { return 0.0 }
@@ -108,5 +113,5 @@ pub fn bounds_of(pieces: [Piece]) -> Bounds {
   Bounds.around(pieces.flat_map(piece => piece.extremes()))
 }
 
-// Whether it's long enough to show in an export, which has three decimal places.
+// A shorter piece is a sliver, which is left out of the drawing and of every export.
 pub fn Piece.is_visible(self) -> Bool { @length() >= 0.002 }

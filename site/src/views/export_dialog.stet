@@ -8,8 +8,8 @@ import widgets/tabs
 import ../rules/decimals { Decimals, most_decimals }
 import ../rules/drawing { Drawing, count_pieces }
 import ../rules/formats { Export, Format }
+import ../rules/grid { Segment }
 import ../rules/piece { Piece }
-import ../rules/rounding { Segment }
 import ../state/editor
 import ./shape { Thumbnail }
 
