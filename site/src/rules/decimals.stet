@@ -5,15 +5,27 @@ pub const most_decimals = 3
 
 pub type Decimals = Int where 0 <= it <= most_decimals
 
+// The two routes that an export can take. export.stet says how they differ.
+pub type Precision = fine | coarse(FewDecimals)
+pub type FewDecimals = Int where 0 <= it < most_decimals
+
 // Sharing and trigonometry can leave a length that's exactly a half this far short of it.
 const noise = 1e-7
 
-// With fewer than the most decimals, the length mustn't be below 0 by more than noise.
-pub fn length_text(length: F64, decimals: Decimals) -> Text {
-  claim if decimals < most_decimals { is_tidy(result, decimals) }
+pub fn Precision.of(decimals: Decimals) -> Precision {
+  claim result == if decimals == 3 { Precision.fine } else { Precision.coarse(decimals) }
 
-  if decimals == most_decimals { return short(length, places: most_decimals) }
-  hundredths_text(rounded_hundredths(length, decimals))
+  if FewDecimals.of(decimals) is some(few) { :coarse(few) } else { :fine }
+}
+
+// A coarse length mustn't be below 0 by more than noise.
+pub fn length_text(length: F64, precision: Precision) -> Text {
+  claim if precision is :coarse(decimals) { is_tidy(result, decimals) }
+
+  match precision {
+    :fine => short(length, places: most_decimals)
+    :coarse(decimals) => hundredths_text(rounded_hundredths(length, decimals))
+  }
 }
 
 // It has no sign, no more than this many decimals, and no zero at the end of them.
@@ -24,9 +36,7 @@ spec fn is_tidy(text: [u8], decimals: Int) -> Bool {
   }
 }
 
-fn rounded_hundredths(length: F64, decimals: Decimals) -> Size {
-  require decimals < most_decimals
-
+fn rounded_hundredths(length: F64, decimals: FewDecimals) -> Size {
   // It's the nearest, and a half goes up.
   spec half = [0.5, 0.05, 0.005][decimals]
   claim if -1e-8 <= length <= 1e5 { -half + 9e-8 <= F64(result) / 100.0 - length <= half + 2e-7 }

@@ -1,5 +1,5 @@
 fn texts(length: F64) -> Text {
-  [0, 1, 2, 3].map(it => length_text(length, Decimals(it))).join(" ")
+  [0, 1, 2, 3].map(it => length_text(length, Precision.of(it))).join(" ")
 }
 
 expect texts(25.88235) == "26 25.9 25.88 25.882"
@@ -22,7 +22,7 @@ test "any number of thousandths is rounded as a Decimal would be" (count: u32) {
   decimals: Decimals = each(0, 1, 2, 3)
   exact = Thousandths.units(Int(count) % 20_000_001)
   wanted = exact.round(decimals, :half_up) else panic("it doesn't fit")
-  expect length_text(F64(exact), decimals) == wanted.text().without_trailing_zeros()
+  expect length_text(F64(exact), Precision.of(decimals)) == wanted.text().without_trailing_zeros()
 }
 
 type Thousandths = Decimal(3)

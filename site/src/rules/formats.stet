@@ -1,13 +1,7 @@
 // The files that a drawing can be exported as. Each is moved so that it just touches both axes.
-import ./decimals { Decimals, length_text, most_decimals }
-import ./drawing { Drawing }
-import ./grid { Grid, Segment, bulge_text }
-import ./overhang { sticks_out }
+import ./grid { Grid, Notation, Segment, bulge_text }
 import ./path_data { path_text }
 import ./point { Point }
-import ./redrawing { is_simple, redrawn }
-import ./segments { segments_of }
-import ./words
 
 pub table Format | label: Str | hint: Str {
   svg            | "SVG"      | "Each outline is a path of its own, for a design tool or a web page."
@@ -17,85 +11,25 @@ pub table Format | label: Str | hint: Str {
 
 pub fn Format.file_name(self) -> Text { "shape.{@name}" }
 
-// What fewer decimals would do to a sound inset.
-pub table Damage | message: Str {
-  closed_up      | "the border would cross itself or close up."
-  sticking_out   | "the inset would stick out of the outline."
+pub fn Format.notation(self) -> Notation {
+  if self == :dxf { :polyline } else { :path }
 }
 
-// What one file has in it.
-pub type Export {
-  format: Format,
-  grid: Grid,
-  extent: Point,
-  pub readonly outer: List<Segment>,
-  pub readonly inner: List<Segment>?,
-  pub readonly damage: Damage?,  // Why a sound inset was left out.
-}
+// What a file's text is written from.
+pub data Figure { grid: Grid, extent: Point, outer: [Segment], inner: [Segment]? }
 
-pub fn Export.new(drawing: Drawing, format: Format, decimals: Decimals) -> Export {
-  claim result.grid.decimals == decimals
-  claim identical(result.outer, segments_of(drawing.outer, result.grid))
-
-  // A flagged inset is never let in. A sound one is only left out if fewer decimals would spoil it.
-  claim if drawing.inner is none { result.inner is none }
-  claim if drawing.inner is some(path) {
-    segments = segments_of(path.pieces, result.grid)
-    is_inside = not sticks_out(redrawn(segments, result.grid), redrawn(result.outer, result.grid))
-    if decimals == most_decimals or (is_simple(redrawn(segments, result.grid)) and is_inside) {
-      identical(result.inner, some(segments))
-    } else {
-      result.inner is none
-    }
-  }
-
-  // It never goes without a reason.
-  claim (result.damage is not none) == (drawing.inner is not none and result.inner is none)
-
-  grid = Grid(if format == :dxf { :polyline } else { :path }, drawing.bounds, decimals)
-  outer = segments_of(drawing.outer, grid)
-  inner = drawing.inner.map(path => segments_of(path.pieces, grid))
-  damage = if inner is some(segments) { damage_to(segments, outer, grid) } else { none }
-  Export {
-    format,
-    grid,
-    extent: drawing.bounds.extent(),
-    outer,
-    inner: if damage is none { inner } else { none },
-    damage,
-  }
-}
-
-// A drawing's inset has only been searched for crossings as the most decimals would round it.
-fn damage_to(inner: [Segment], outer: [Segment], grid: Grid) -> Damage? {
-  if grid.decimals == most_decimals { return none }
-  if not is_simple(redrawn(inner, grid)) { return :closed_up }
-  if sticks_out(redrawn(inner, grid), redrawn(outer, grid)) { :sticking_out } else { none }
-}
-
-pub fn Export.text(self) -> Text {
-  lines = match @format {
-    :svg => @svg_lines()
-    :css => @css_lines()
-    :dxf => @dxf_lines()
+pub fn Format.text(self, figure: Figure) -> Text {
+  lines = match self {
+    :svg => figure.svg_lines()
+    :css => figure.css_lines()
+    :dxf => figure.dxf_lines()
   }
 
   lines.join("\n") + "\n"
 }
 
-// With the most decimals, it's written as the panel writes a size.
-pub fn Export.size_text(self) -> Text {
-  if @grid.decimals == most_decimals { return words.size_text(@extent) }
-  (width, height) = @width_and_height()
-  "{width} × {height} px"
-}
-
-fn Export.width_and_height(self) -> (Text, Text) {
-  (length_text(@extent.x, @grid.decimals), length_text(@extent.y, @grid.decimals))
-}
-
-fn Export.svg_lines(self) -> List<Text> {
-  (width, height) = @width_and_height()
+fn Figure.svg_lines(self) -> List<Text> {
+  (width, height) = @grid.width_and_height(@extent)
   var lines: List<Text> = [
     """
       <svg xmlns="http://www.w3.org/2000/svg" width="{width}" height="{height}" viewBox="0 0 {width} {height}">
@@ -110,8 +44,8 @@ fn Export.svg_lines(self) -> List<Text> {
   lines
 }
 
-fn Export.css_lines(self) -> List<Text> {
-  (width, height) = @width_and_height()
+fn Figure.css_lines(self) -> List<Text> {
+  (width, height) = @grid.width_and_height(@extent)
   outer = """
     .shape \{
       position: relative;
@@ -136,7 +70,7 @@ fn Export.css_lines(self) -> List<Text> {
 }
 
 // DXF is a list of pairs, with a numeric code on one line and its value on the next. This is R12.
-fn Export.dxf_lines(self) -> List<Text> {
+fn Figure.dxf_lines(self) -> List<Text> {
   var lines: List<Text> = ["0\nSECTION", "2\nENTITIES"]
   lines += polyline("OUTLINE", @outer, @grid)
   if @inner is some(inner) { lines += polyline("INSET", inner, @grid) }

@@ -5,14 +5,13 @@
 // point. Where facing sides have passed through each other, the inset is flagged.
 import math { pi }
 import ./crossings { SimplePath, meetings, self_crossings }
-import ./decimals { most_decimals }
 import ./design { Distance, Pixels }
 import ./grid { Grid, Notation }
 import ./outline { Outline }
 import ./piece { Piece, bounds_of, widest_gap }
 import ./point { Bounds, Point }
 import ./redrawing { redrawn }
-import ./segments { segments_of }
+import ./segments { fine_segments }
 
 // What rounding can take off a distance.
 const noise = 1e-9
@@ -98,8 +97,8 @@ pub fn narrow_to_fit(outline: Outline, flagged_width: Distance) -> Distance {
 // Where a closed path would cross itself in some format, with the most decimals.
 fn crossings_once_rounded(path: [Piece], bounds: Bounds) -> List<Point> {
   for notation in Notation.all {
-    grid = Grid(notation, bounds, most_decimals)
-    found = self_crossings(redrawn(segments_of(path, grid), grid), shortest_loop: widest_gap)
+    grid = Grid(notation, bounds, :fine)
+    found = self_crossings(redrawn(fine_segments(path, notation), grid), shortest_loop: widest_gap)
     if not found.is_empty() { return found }
   }
 

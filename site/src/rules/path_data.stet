@@ -1,12 +1,11 @@
 // Writes lines and arcs as the `d` of an SVG path.
-import ./decimals { most_decimals }
 import ./grid { Grid, Segment }
 import ./piece { Piece }
 import ./point { Point }
 import ./segments { end_to_end }
 
 // The page's own pictures have the most decimals, whatever an export keeps.
-const plane = Grid { notation: :path, origin: Point(0, 0), decimals: most_decimals }
+const plane = Grid { notation: :path, origin: Point(0, 0), precision: :fine }
 
 // Coordinates are measured from `origin`.
 pub fn closed_path(pieces: [Piece], origin: Point = Point(0, 0)) -> Text {

@@ -1,5 +1,4 @@
 // Chooses the lines and arcs that a file has in place of an exact path.
-import ./decimals { most_decimals }
 import ./grid { Grid, Notation, Segment }
 import ./piece { Line, Piece }
 import ./redrawing { redrawn }
@@ -8,29 +7,26 @@ import ./ring { after }
 // SVG finds an arc's center from its ends, and near a half turn their rounding would move it a lot.
 const widest_sweep = 3.0
 
-// How far a file's path may be from the exact one, with 0, 1 or 2 decimals.
-const widest_stray = [1.5, 0.15, 0.015]
-
 // A distance that's exactly at a limit can be worked out to be this far over it.
 const noise = 1e-9
 
-// What a file has in place of a closed path.
-pub fn segments_of(path: [Piece], grid: Grid) -> List<Segment> {
-  claim if grid.decimals < most_decimals {
-    every segment in result {
-      grid.coordinates(segment.from) != grid.coordinates(segment.to)
-    }
-  }
+// Every piece of a closed path, as it is.
+pub fn fine_segments(path: [Piece], notation: Notation) -> List<Segment> {
+  if notation == :path { end_to_end(path) } else { start_to_start(path) }
+}
 
-  if grid.decimals == most_decimals {
-    return if grid.notation == :path { end_to_end(path) } else { start_to_start(path) }
+// What's left of a closed path on a coarse grid, in parts that are drawn within `widest_stray` of
+// it.
+pub fn coarse_segments(path: [Piece], grid: Grid, widest_stray: F64) -> List<Segment> {
+  claim every segment in result {
+    grid.coordinates(segment.from) != grid.coordinates(segment.to)
   }
 
   start_to_start(path)
     .map(segment => straightened(segment, grid))
     .filter(segment => goes_somewhere(segment, grid))
     .flat_map(segment => divided(segment, narrow_parts(segment.piece, grid.notation)))
-    .flat_map(segment => close_parts(segment, grid))
+    .flat_map(segment => close_parts(segment, grid, widest_stray))
     .filter(part => goes_somewhere(part, grid))
 }
 
@@ -63,9 +59,9 @@ fn narrow_parts(piece: Piece, notation: Notation) -> List<Piece> {
 }
 
 // The segment, halved until each part is drawn closely enough.
-fn close_parts(segment: Segment, grid: Grid) -> List<Segment> {
-  if not strays(segment, grid) { return [segment] }
-  divided(segment, segment.piece.halves()).flat_map(half => close_parts(half, grid))
+fn close_parts(segment: Segment, grid: Grid, widest_stray: F64) -> List<Segment> {
+  if not strays(segment, grid, widest_stray) { return [segment] }
+  divided(segment, segment.piece.halves()).flat_map(half => close_parts(half, grid, widest_stray))
 }
 
 // `parts` are the segment's own piece, or its two halves.
@@ -80,11 +76,11 @@ fn divided(segment: Segment, parts: [Piece]) -> List<Segment> {
 
 // A line only moves as far as its ends do, but an arc's middle can move much further. If a sliver
 // has been dropped after an arc, halving may never close that gap, so it stops at a sliver too.
-fn strays(segment: Segment, grid: Grid) -> Bool {
+fn strays(segment: Segment, grid: Grid, widest_stray: F64) -> Bool {
   exact = segment.piece
   if exact is :line(_) or not exact.is_visible() { return false }
   [drawn] = redrawn([segment], grid) else return false
-  max(drawn.strays_from(exact), exact.strays_from(drawn)) > widest_stray[grid.decimals] + noise
+  max(drawn.strays_from(exact), exact.strays_from(drawn)) > widest_stray + noise
 }
 
 fn straightened(segment: Segment, grid: Grid) -> Segment {

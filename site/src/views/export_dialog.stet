@@ -6,10 +6,8 @@ import extra/code_view
 import widgets/dialog
 import widgets/tabs
 import ../rules/decimals { Decimals, most_decimals }
-import ../rules/drawing { Drawing, count_pieces }
-import ../rules/formats { Export, Format }
-import ../rules/grid { Segment }
-import ../rules/piece { Piece }
+import ../rules/export { Export }
+import ../rules/formats { Format }
 import ../state/editor
 import ./shape { Thumbnail }
 
@@ -25,7 +23,7 @@ pub view ExportDialog(on.close) {
   <dialog.Dialog class="export" aria-label="Export" on.close={on.close()}>
     <div class="stack">
       <h2>"Export"</h2>
-      <Contents file={@file}/>
+      <Contents file={@file} is_tangled={not editor.tangles.is_empty()}/>
       <div class="row choices">
         <tabs.Tabs
           id="formats"
@@ -63,41 +61,28 @@ view DecimalsField() {
   </label>
 }
 
-view Contents(file: Export) {
-  live drawing = if file.inner is none {
-    Drawing { ..editor.finished, inner: none }
-  } else {
-    editor.finished
-  }
+view Contents(file: Export, is_tangled: Bool) {
+  live picture = file.picture()
 
   <div class="contents">
-    <div class="picture"><Thumbnail drawing={@drawing}/></div>
+    <div class="picture"><Thumbnail drawing={@picture}/></div>
     <dl>
       <dt>"Size"</dt>
-      <dd>{file.size_text()}</dd>
+      <dd>{file.size}</dd>
       <dt>"Outline"</dt>
       <dd>
-        {count(editor.finished.outer, file.outer)}
-        if not editor.tangles.is_empty() { <span class="danger">", crossing itself"</span> }
+        {file.outer.count}
+        if is_tangled { <span class="danger">", crossing itself"</span> }
       </dd>
       <dt>"Inset"</dt>
-      match editor.border {
+      match file.inner {
         :off => <dd>"None, since the border's width is 0"</dd>
-        :sound(path) => if file.inner is some(inner) {
-          <dd>{count(path.pieces, inner)}</dd>
-        } else if file.damage is some(damage) {
-          <dd class="danger">
-            "Left out. With {@decimals.with_noun("decimal", "decimals")}, {damage.message}"
-          </dd>
-        }
-        :flagged(flaw) => <dd class="danger">"Left out. {flaw.cause.message}"</dd>
+        :written(path) => <dd>{path.count}</dd>
+        :flagged(cause) => <dd class="danger">"Left out. {cause.message}"</dd>
+        :damaged(damage, places) => <dd class="danger">
+          "Left out. With {places.with_noun("decimal", "decimals")}, {damage.message}"
+        </dd>
       }
     </dl>
   </div>
-}
-
-// With the most decimals, an arc counts as one even if a path has it in two halves.
-fn count(fitted: [Piece], written: [Segment]) -> Text {
-  if @decimals == most_decimals { return count_pieces(fitted) }
-  count_pieces(written.map(segment => segment.piece))
 }

@@ -4,7 +4,8 @@ import ./crossings { self_crossings }
 import ./decimals { Decimals }
 import ./design { Design, Distance, Pixels, Vertex }
 import ./drawing { Drawing }
-import ./formats { Export, Format }
+import ./export { Export }
+import ./formats { Format }
 import ./inset { inset_of, narrow_to_fit }
 import ./measure { sticks_out, stray }
 import ./outline { fit }
@@ -160,9 +161,9 @@ fn check_files(design: Design) {
         expect is_simple(wanted) and is_simple(inner)
       } else if is_simple(wanted) {
         expect sticks_out(paper.drawn(wanted), paper.drawn(picture.outer), 20)
-        expect file.damage == :sticking_out
+        expect file.inner is :damaged(:sticking_out, _)
       } else {
-        expect (file.damage == :closed_up) == (inset is :sound(_))
+        expect (file.inner is :damaged(:closed_up, _)) == (inset is :sound(_))
       }
     }
   }

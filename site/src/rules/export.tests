@@ -5,7 +5,6 @@ import ./design { Design, Distance, Pixels, Vertex }
 import ./inset { inset_of, narrow_to_fit }
 import ./measure { chords }
 import ./outline { fit }
-import ./piece { Piece }
 import ./point { Bounds, Point }
 import ./presets
 import ./readers { Stroke, read_back }
@@ -257,7 +256,8 @@ test "an arc whose radius rounds to 0 is a line, unless its ends round to one sp
 test "halving an arc ends, even if the slivers that were dropped after it leave a wide gap" {
   [arc, line, ..] = fit(card([30, 0, 0, 0])).pieces() else panic("there are too few pieces")
   path = [arc, line.between(0.001, 1.0)]
-  expect 3 <= segments_of(path, Grid(:path, Bounds.around([Point(0, 0)]), 2)).size <= 17
+  grid = Grid(:path, Bounds.around([Point(0, 0)]), :coarse(2))
+  expect 3 <= coarse_path(path, grid, 2).segments.size <= 17
 }
 
 test "a shape that rounds to one spot is an empty path" {
