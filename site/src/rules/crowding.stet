@@ -1,6 +1,7 @@
-// Explains how an edge that's too short has been shared.
+// Finds the edges that hold a corner back, and explains how each has been shared.
 import ./outline { Outline }
 import ./ring { after }
+import ./units { hair, pixels }
 import ./words { corner_name, edge_name, short, short_beside }
 
 pub data Crowding { key edge: Int, name: Text, length: F64, rivals: [Rival; 2] }
@@ -8,9 +9,34 @@ pub data Crowding { key edge: Int, name: Text, length: F64, rivals: [Rival; 2] }
 // `wanted` and `given` are lengths of the edge, which only equal the radii at a right angle.
 pub data Rival { key corner: Int, wanted: F64, given: F64, outcome: Text }
 
+// The edges that hold a corner back, in order.
+pub fn crowded_edges(outline: Outline) -> List<Int> {
+  count = outline.edges.size
+  List
+    .filled_by(count, edge => Int(edge))
+    .filter(
+      edge => holds_back(outline, edge, edge) or holds_back(outline, edge, after(edge, count))
+    )
+}
+
+// Whether an edge is too short for both requests, is full, and has given the squeezed corner at one
+// of its ends at least its proportional part. A squeeze only names one such edge, even in a tie.
+fn holds_back(outline: Outline, edge: Int, index: Int) -> Bool {
+  (corner, count) = (outline.corners[index], outline.edges.size)
+  squeeze = corner.squeeze else return false
+  if squeeze.edge == edge { return true }
+
+  (first, second) = (outline.corners[edge], outline.corners[after(edge, count)])
+  (length, wanted) = (outline.edges[edge].length, first.asked_reach() + second.asked_reach())
+  noise = pixels(hair(count))
+  wanted > length + noise
+    and first.reach() + second.reach() >= length - noise
+    and corner.reach() >= corner.asked_reach() * length / wanted - noise
+}
+
 pub fn explain(outline: Outline) -> List<Crowding> {
   count = outline.corners.size
-  outline.crowded_edges().map(edge => Crowding {
+  crowded_edges(outline).map(edge => Crowding {
     edge,
     name: edge_name(edge, count),
     length: outline.edges[edge].length,
@@ -45,7 +71,7 @@ fn outcome(outline: Outline, edge: Int, index: Int) -> Text {
     }
   }
 
-  if not outline.holds_back(edge, index) {
+  if not holds_back(outline, edge, index) {
     return "is held to {corner.radius_text()} by edge {edge_name(squeeze.edge, outline.corners.size)}."
   }
 

@@ -1,4 +1,5 @@
 import math { pi }
+import ./crowding { crowded_edges }
 import ./design { Pixels, Spot, Vertex }
 import ./samples { Scribble, card, scribble, shape }
 
@@ -10,7 +11,7 @@ test "rivals for a short edge shrink in proportion, and name it" {
   design = card([10, 150, 50, 20])
   expect radii(design) == [10.0, 75.0, 25.0, 20.0]
   expect fit(design).corners.map(corner => corner.squeeze?.edge) == [none, 1, 1, none]
-  expect fit(design).crowded_edges() == [1]
+  expect crowded_edges(fit(design)) == [1]
 }
 
 test "a radius comes back exactly when there's room" {
@@ -29,19 +30,19 @@ test "a triangle with huge radii is held back by all three edges, whatever its a
 ) {
   outline = fit(Design(vertices.map(it => Vertex { ..it, radius: 10_000 }), 0) catch _ { return })
   if outline.corners.all(corner => corner.can_be_rounded()) {
-    expect outline.crowded_edges() == [0, 1, 2]
+    expect crowded_edges(outline) == [0, 1, 2]
   }
 }
 
 test "arcs that fit exactly aren't squeezed" {
-  expect fit(card([50, 50, 50, 50])).crowded_edges().is_empty()
-  expect fit(shape([(0, 0, 100), (400, 0, 100), (0, 300, 100)])).crowded_edges().is_empty()
-  expect fit(card([50, 50, 50, 50.01])).crowded_edges() == [3]
+  expect crowded_edges(fit(card([50, 50, 50, 50]))).is_empty()
+  expect crowded_edges(fit(shape([(0, 0, 100), (400, 0, 100), (0, 300, 100)]))).is_empty()
+  expect crowded_edges(fit(card([50, 50, 50, 50.01]))) == [3]
 }
 
 test "arcs that fit exactly on a slanted edge aren't squeezed" {
   pill = shape([(40, 0, 50), (340, 0, 50), (300, 100, 50), (0, 100, 50)])
-  expect fit(pill).crowded_edges().is_empty()
+  expect crowded_edges(fit(pill)).is_empty()
 }
 
 test "half of a trapezoid's height is a radius that just fits, however its ends slant" (
@@ -52,9 +53,9 @@ test "half of a trapezoid's height is a radius that just fits, however its ends 
   r = Pixels(size) + 1
   var pill =
     shape([(Pixels(left), 0, r), (Pixels(right) + 2000, 0, r), (2000, r * 2, r), (0, r * 2, r)])
-  expect fit(pill).crowded_edges().is_empty()
+  expect crowded_edges(fit(pill)).is_empty()
   pill.set_radius(1, r + 0.01)
-  expect fit(pill).crowded_edges() == [1]
+  expect crowded_edges(fit(pill)) == [1]
 }
 
 test "half of a trapezoid's height just fits, however thin and long it is and wherever it lies" (
@@ -74,20 +75,20 @@ test "half of a trapezoid's height just fits, however thin and long it is and wh
   })
 
   var needle = Design(vertices, 0)
-  expect fit(needle).crowded_edges().is_empty() and fit(needle).corners.all(has_sane_tangent)
+  expect crowded_edges(fit(needle)).is_empty() and fit(needle).corners.all(has_sane_tangent)
   needle.set_radius(3, Pixels.units(r + 1))
-  expect fit(needle).crowded_edges() == [3]
+  expect crowded_edges(fit(needle)) == [3]
 }
 
 test "a radius that fits exactly at the tip of a needle isn't squeezed" {
   needle = shape([(0, 0, 1), (10_000, 0, 0), (10_000, 2, 0), (9000, 2, 1)])
-  expect fit(needle).crowded_edges().is_empty()
+  expect crowded_edges(fit(needle)).is_empty()
 }
 
 test "a real shortage shows, even if it's a few billionths of a pixel" {
   // The slant makes A–B 5.6e-9 longer than 9000, and B takes that much more of B–C.
   step = shape([(0, 0.01, 0), (9000, 0, 10_000), (9000, 9020, 20), (9500, 9020, 0), (0, 9900, 0)])
-  expect fit(step).corners[2].radius_text() == "19.99999999" and fit(step).crowded_edges() == [0, 1]
+  expect fit(step).corners[2].radius_text() == "19.99999999" and crowded_edges(fit(step)) == [0, 1]
 }
 
 test "an inward corner is inward whichever way the polygon runs" {

@@ -1,7 +1,7 @@
 // An exact model of who is squeezed, and by which edges. At right angles a radius needs just its
 // own length of each edge, so for a flight of stairs everything is a fraction of whole hundredths.
 import random
-import ./crowding { explain }
+import ./crowding { crowded_edges, explain }
 import ./design { Design, Pixels, Spot, Vertex }
 import ./outline { fit }
 import ./samples { Scribble, scribble }
@@ -134,7 +134,7 @@ test "the edges that are amber and explained are just those that hold a corner b
   holding = List
     .filled_by(flight.edges.size, edge => Int(edge))
     .filter(edge => flight.ends(edge).any(i => flight.holds_back(edge, i, radii)))
-  expect outline.crowded_edges() == holding and explain(outline).map(it => it.edge) == holding
+  expect crowded_edges(outline) == holding and explain(outline).map(it => it.edge) == holding
   for crowding in explain(outline) {
     for rival in crowding.rivals {
       expect rival.outcome.starts_with("shrinks")
@@ -155,9 +155,9 @@ test "at any angles, the amber edges don't depend on where the corners start or 
     radius: if it.radius < 64 { 0 } else { radius },
   })
 
-  forward = fit(scribble(even) else return).crowded_edges()
-  backward = fit(scribble(even.reversed()) else return).crowded_edges()
-  shifted = fit(scribble(even[1..] + even[..1]) else return).crowded_edges()
+  forward = crowded_edges(fit(scribble(even) else return))
+  backward = crowded_edges(fit(scribble(even.reversed()) else return))
+  shifted = crowded_edges(fit(scribble(even[1..] + even[..1]) else return))
   expect backward.map(edge => (10 - edge) % 6).sorted() == forward
   expect shifted.map(edge => (edge + 1) % 6).sorted() == forward
 }

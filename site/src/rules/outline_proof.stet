@@ -2,10 +2,6 @@
 // don't. Nothing here runs.
 part of outline
 
-// The far corners of the plane are 28,284 px apart.
-const longest_edge = 30_000.0
-const most_room = 310_000_000_000_000
-
 proof fn edges_are_bounded(from: design.Spot, to: design.Spot) {
   claim 0.0 <= Line.between(from.point(), to.point()).length <= longest_edge
 
@@ -14,25 +10,6 @@ proof fn edges_are_bounded(from: design.Spot, to: design.Spot) {
     and from.point().y.abs() <= 10_001.0
     and to.point().x.abs() <= 10_001.0
     and to.point().y.abs() <= 10_001.0
-}
-
-spec fn is_rounded_down(edge: Line, units: Amount) -> Bool {
-  opaque
-
-  if 0.0 <= edge.length <= longest_edge {
-    units <= most_room and edge.length + 4.8e-10 <= F64(units) / 1e10 <= edge.length + 7e-10
-  }
-}
-
-spec fn is_rounded_up(corner: Corner, units: Amount) -> Bool {
-  opaque
-
-  if has_sane_tangent(corner) { is_just_under(corner.asked_reach(), units) }
-}
-
-spec fn is_just_under(reach: F64, units: Amount) -> Bool {
-  if units > most_room { return longest_edge + 1.0 <= reach <= 2e9 }
-  reach >= 0.0 and F64(units) / 1e10 - 1.2e-10 <= reach <= F64(units) / 1e10 + 1e-10
 }
 
 spec fn is_drawn_from(corner: Corner, share: Share) -> Bool {

@@ -1,11 +1,12 @@
 // The construction lines over the shape, in the design's own coordinates.
 import ../rules/corner { Corner }
+import ../rules/crowding { crowded_edges }
 import ../rules/path_data { loose_path }
 import ../state/editor
 import ../state/pointer
 
 pub view Guides() {
-  live crowded = editor.fitted.crowded_edges()
+  live crowded = crowded_edges(editor.fitted)
 
   if editor.border is :flagged(flaw) {
     <path class="intact" d={loose_path(flaw.intact)}/>
