@@ -2,7 +2,7 @@
 import json
 import test_tabs { BoundingBox, BrowserTab, css, open_blank_tab, open_tab, role }
 import ./rules/design { Design }
-import ./rules/presets
+import ./rules/starters
 
 pub const stage = css("#stage")
 pub const radius_labels = css("#stage .radius-label text")
@@ -129,7 +129,7 @@ pub fn open_touch_screen(width: Int, height: Int) -> BrowserTab {
 
 // Until something has been saved, it's the shape that the page opens with.
 pub fn saved_shape(tab: BrowserTab) -> Design {
-  text = tab.stored(:local, "design") else return presets.all[0].design
+  text = tab.stored(:local, "design") else return starters.all[0].design
   json.try_decode<Design>(text) else panic("the saved shape can't be read")
 }
 

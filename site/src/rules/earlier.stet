@@ -1,7 +1,7 @@
 // The shapes that have been replaced, so that one click can't lose any work.
 import json { Json }
 import ./design { Design }
-import ./presets
+import ./starters
 
 const most_kept = 8
 
@@ -18,7 +18,8 @@ pub Earlier is Json
 pub fn Earlier.new() -> Earlier { Earlier { shapes: [] } }
 
 pub fn Earlier.note_replacement(edit self, outgoing: Design, incoming: Design) {
-  spec is_kept = outgoing != incoming and every preset in presets.all { preset.design != outgoing }
+  spec is_kept = outgoing != incoming
+    and every starter in starters.all { starter.design != outgoing }
   claim if is_kept { @shapes.first() == outgoing } else { @shapes == old @shapes }
 
   // No shape is lost, or even moves back, except to make way for one that wasn't ahead of it.
@@ -32,7 +33,7 @@ pub fn Earlier.note_replacement(edit self, outgoing: Design, incoming: Design) {
 
   claim every shape in @shapes { shape == outgoing or (old @shapes).has(shape) }
 
-  if outgoing == incoming or presets.all.any(preset => preset.design == outgoing) { return }
+  if outgoing == incoming or starters.all.any(starter => starter.design == outgoing) { return }
   if @shapes.find(outgoing) is some(place) { _ = @shapes.remove(place) }
   @shapes.insert(0, outgoing)
   @shapes.truncate(most_kept)

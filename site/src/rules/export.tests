@@ -6,9 +6,9 @@ import ./inset { inset_of, narrow_to_fit }
 import ./measure { chords }
 import ./outline { fit }
 import ./point { Bounds, Point }
-import ./presets
 import ./readers { Stroke, read_back }
 import ./samples { Scribble, card, island, scribble, shape, starter }
+import ./starters
 
 fn written(format: Format, design: Design, decimals: Decimals = 3) -> Text {
   Export(Drawing(fit(design), inset_of(fit(design), design.border)), format, decimals).text()
@@ -292,14 +292,15 @@ test "an inset is only left out of a file in which it would close up" {
 
 test "every starter keeps its inset, whatever the decimals" {
   decimals: Decimals = each(0, 1, 2)
-  for preset in presets.all {
-    expect Format.all.all(format => has_inset(format, preset.design, decimals))
+  for starter in starters.all {
+    expect Format.all.all(format => has_inset(format, starter.design, decimals))
   }
 }
 
 // The digest was taken from the page as it was before there was a choice of decimals.
 test "with three decimals, the starters' files are what they've always been" {
-  files = presets.all.flat_map(preset => Format.all.map(format => written(format, preset.design)))
+  files =
+    starters.all.flat_map(starter => Format.all.map(format => written(format, starter.design)))
   expect codec.hex(sha256.sha256(files.join("")))
     == "2ddf84435771508402da5845d327219f3ea28ea5c8f25b94ea583f0b567c7346"
 }

@@ -5,7 +5,7 @@ import ./design { Coordinate, Design, Distance, Pixels, Spot, Vertex, distance_n
 import ./piece { Line, Piece }
 import ./pins { Axis }
 import ./point { Point }
-import ./presets
+import ./starters
 
 // Each corner is its x, its y and its radius.
 pub fn shape(corners: [(Coordinate, Coordinate, Distance)], border: Distance = 0) -> Design {
@@ -26,7 +26,7 @@ pub fn polygon(corners: [(F64, F64)]) -> List<Piece> {
 }
 
 pub fn starter(name: Str) -> Design {
-  presets.all.first_where(it => it.name == name)?.design else panic("there's no such starter")
+  starters.all.first_where(it => it.name == name)?.design else panic("there's no such starter")
 }
 
 // The first letter of each corner's own pin, with a dash for Scale.

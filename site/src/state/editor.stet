@@ -9,10 +9,10 @@ import ../rules/earlier { Earlier }
 import ../rules/inset { inset_of }
 import ../rules/outline { fit }
 import ../rules/point { Point }
-import ../rules/presets
 import ../rules/shape_box { Extent }
+import ../rules/starters
 
-live saved = storage.slot("design", presets.all[0].design, on.outside_change: forget_history())
+live saved = storage.slot("design", starters.all[0].design, on.outside_change: forget_history())
 live kept = @saved.value
 var history = History<Design>()
 

@@ -4,8 +4,8 @@ import ../driver {
   is_inside, open_touch_screen, radii, radius_labels, selected_label, set_every_radius, stage,
   use_polygon,
 }
-import ../rules/presets
 import ../rules/samples { island }
+import ../rules/starters
 
 with test_tabs
 
@@ -107,10 +107,10 @@ test "each starter's labels are whole, apart and beside their handles" {
   (width, height) = each((1280, 800), (390, 800))
   tab = open_tab("/")
   tab.resize(width, height)
-  for preset in presets.all {
-    tab.click(preset.name)
+  for starter in starters.all {
+    tab.click(starter.name)
     check_readable(tab)
-    expect width == 390 or tab.count(radius_labels) == preset.design.vertices.size
+    expect width == 390 or tab.count(radius_labels) == starter.design.vertices.size
   }
 }
 
@@ -119,10 +119,10 @@ test "every name of a freshly chosen starter can be read" {
   (width, height) = each((1280, 800), (900, 380), (390, 800), (360, 640), (320, 568))
   tab = if each(true, false) { open_touch_screen(1280, 800) } else { open_tab("/") }
   tab.resize(width, height)
-  for preset in presets.all {
-    tab.click(preset.name)
+  for starter in starters.all {
+    tab.click(starter.name)
     (names, frame) = (tab.bounding_boxes(css(".vertex text")), tab.bounding_box(stage))
-    expect names.size == preset.design.vertices.size
+    expect names.size == starter.design.vertices.size
     expect tab.count(css(".backing")) == tab.count(css("#stage text"))
     all = tab.bounding_boxes(css("#stage text, .handle :is(rect, circle), .resize, .hint, .tools"))
     for name in names {

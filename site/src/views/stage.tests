@@ -3,7 +3,7 @@ import ../driver {
   centers, corners, drag, enter, first_radii, fits_width, hold, is_inside, on_screen,
   open_touch_screen, path, placement, point, radii, size, stage, swipe,
 }
-import ../rules/presets
+import ../rules/starters
 
 with test_tabs
 
@@ -188,8 +188,8 @@ test "Resize is in sight and clear of all else, for each starter and for a tall 
   set_time_limit(120s)
   (width, height) = each((1280, 800), (900, 380), (390, 800), (320, 568))
   tab = open_touch_screen(width, height)
-  for preset in presets.all {
-    tab.click(preset.name)
+  for starter in starters.all {
+    tab.click(starter.name)
     check_resize_in_sight(tab)
   }
 

@@ -4,7 +4,7 @@ import ../rules/design { Design }
 import ../rules/drawing { Drawing }
 import ../rules/inset { inset_of }
 import ../rules/outline { fit }
-import ../rules/presets { Preset }
+import ../rules/starters { Starter }
 import ../rules/words { short }
 import ../state/commands
 import ../state/editor
@@ -14,7 +14,7 @@ import ./shape { Thumbnail }
 pub view Starters() {
   <div class="rail">
     <div class="starters" role="group" aria-label="Start from">
-      for preset in presets.all { <Starter preset={preset}/> }
+      for starter in starters.all { <StarterButton starter={starter}/> }
       <button class="plain" on.click={screen.open(:points)}>
         <span class="picture own"><Icon name={icons.plus}/></span>
         "Your own"
@@ -34,10 +34,10 @@ pub view Starters() {
   </div>
 }
 
-view Starter(preset: Preset) {
-  <button class="plain" on.click={commands.start_from(preset.design)}>
-    <span class="picture"><Thumbnail drawing={Drawing(fit(preset.design), :off)}/></span>
-    {preset.name}
+view StarterButton(starter: Starter) {
+  <button class="plain" on.click={commands.start_from(starter.design)}>
+    <span class="picture"><Thumbnail drawing={Drawing(fit(starter.design), :off)}/></span>
+    {starter.name}
   </button>
 }
 

@@ -2,7 +2,7 @@ import random
 import test_tabs { BrowserTab, css, open_blank_tab, open_tab, role }
 import ../driver { enter, fits_width, hold, open_touch_screen, radii, saved_shape, use_polygon }
 import ../rules/design { Design }
-import ../rules/presets
+import ../rules/starters
 
 with test_tabs
 
@@ -31,7 +31,7 @@ fn earlier_at(place: Int) -> Text { css("[aria-label=Earlier] li:nth-child({plac
 fn owed(replaced: [Design]) -> List<Design> {
   var shapes = List<Design>()
   for _, shape in reverse replaced {
-    is_starter = presets.all.any(preset => preset.design == shape)
+    is_starter = starters.all.any(starter => starter.design == shape)
     if shapes.size < 8 and not is_starter and not shapes.has(shape) { shapes.push(shape) }
   }
 
@@ -58,7 +58,7 @@ test "whatever is done in two tabs, the last eight shapes that were replaced com
     match rng.below(4) {
       0 => use_polygon(tab, "0,0 90,0 0,{50 + rng.below(2)}")
       1 | 2 if count > 0 => tab.click(earlier_at(rng.below(count)))
-      else => tab.click(presets.all[rng.below(presets.all.size)].name)
+      else => tab.click(starters.all[rng.below(starters.all.size)].name)
     }
 
     if saved_shape(tab) != outgoing { replaced.push(outgoing) }

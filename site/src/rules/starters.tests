@@ -2,7 +2,7 @@ import ./inset { inset_of }
 import ./outline { fit }
 import ./samples { pin_letters }
 
-test "every preset starts with a sound inset" {
+test "every starter starts with a sound inset" {
   for it in all {
     expect inset_of(fit(it.design), it.design.border) is :sound(_)
   }
@@ -10,7 +10,7 @@ test "every preset starts with a sound inset" {
 
 test "the bubble's tail and the star's tips aren't arms" {
   name = each("Bubble", "Star")
-  found = all.first_where(it => it.name == name) else panic("there's no such preset")
+  found = all.first_where(it => it.name == name) else panic("there's no such starter")
   expect inset_of(fit(found.design), 40) is :sound(_)
 }
 
