@@ -67,12 +67,12 @@ pub fn measure_sight() -> Sight? {
 }
 
 fn shape_on_screen() -> Bounds {
-  Bounds.around(editor.current.points().map(point => on_screen(point)))
+  Bounds.around(editor.design.points().map(point => on_screen(point)))
 }
 
 pub fn frame_shape() {
   size = stage_size() else return
-  bounds = Bounds.around(editor.current.points())
+  bounds = Bounds.around(editor.design.points())
   margin = min(size.x, size.y) * 0.12
 
   // The bar is taller on a touch screen, and where its hint wraps.

@@ -12,41 +12,45 @@ import ../rules/point { Point }
 import ../rules/shape_box { Extent }
 import ../rules/starters
 
-live saved = storage.slot("design", starters.all[0].design, on.outside_change: forget_history())
-live kept = @saved.value
+live design_slot =
+  storage.slot("design", starters.all[0].design, on.outside_change: forget_history())
+
+live saved_design = @design_slot.value
 var history = History<Design>()
 
-live saved_earlier = storage.slot("earlier", Earlier())
-pub live earlier_shapes = @saved_earlier.value.shapes
+live earlier_slot = storage.slot("earlier", Earlier())
+pub live earlier_shapes = @earlier_slot.value.shapes
 
 // A gesture works on a draft, so one that's interrupted leaves nothing behind.
 var draft: Design? = none
 pub var held: Drag? = none
 
-// The first screen opens on a corner that has a rival.
-var chosen = 1
+// The first screen opens on a corner that has a rival. A shape with fewer corners can leave this
+// past its end, so read `selected`.
+var unclamped_selection = 1
 
 // How many times another shape, or another corner, may have taken the selected one's place.
 var swaps = 0
 
-pub live current = @draft else @kept
-pub live box = @current.box()
-pub live fitted = fit(@current)
-pub live border = inset_of(@fitted, @current.border)
-pub live finished = Drawing(@fitted, @border)
+// The design that's showing.
+pub live design = @draft else @saved_design
+pub live box = @design.box()
+pub live fitted = fit(@design)
+pub live inset = inset_of(@fitted, @design.border)
+pub live finished = Drawing(@fitted, @inset)
 pub live tangles = @fitted.tangles()
-pub live trouble_spots = if @border is :flagged(flaw) { @tangles + flaw.marks } else { @tangles }
-pub live pull = @held?.pull(@kept)
+pub live trouble_spots = if @inset is :flagged(flaw) { @tangles + flaw.marks } else { @tangles }
+pub live pull = @held?.pull(@saved_design)
 pub live can_undo = @history.can_undo()
 pub live can_redo = @history.can_redo()
-pub live selected = min(@chosen, @current.vertices.size - 1)
+pub live selected = min(@unclamped_selection, @design.vertices.size - 1)
 
 // This changes whenever the panel turns to another corner or shape.
 pub live subject = (@selected, @swaps)
 
-pub fn select(index: Int) { @chosen = index }
+pub fn select(index: Int) { @unclamped_selection = index }
 
-pub fn select_next(step: Int) { select((@selected + step).floor_mod(@current.vertices.size)) }
+pub fn select_next(step: Int) { select((@selected + step).floor_mod(@design.vertices.size)) }
 
 pub fn grab(drag: Drag) {
   abandon()
@@ -64,44 +68,44 @@ pub fn grab(drag: Drag) {
 
 pub fn drag_to(pointer: Point, snap: Snap) {
   drag = @held else return
-  var next = @kept
+  var next = @saved_design
 
   // A vertex that's dragged onto its neighbor, or a size that's refused, waits where it last was.
   drag.apply(edit next, pointer, snap) catch _ { return }
   @draft = next
 }
 
-// Shows a change without keeping it yet, as a slider does until it's let go.
+// Shows a change without saving it yet, as a slider does until it's let go.
 pub fn preview(make_change: fn(edit Design) fails Refusal) {
   @held = none
   @draft = changed(make_change)
 }
 
-pub fn let_go() { keep(@current) }
+pub fn let_go() { save(@design) }
 
-pub fn change(make_change: fn(edit Design) fails Refusal) { keep(changed(make_change) else return) }
+pub fn change(make_change: fn(edit Design) fails Refusal) { save(changed(make_change) else return) }
 
 // A refusal is left to the caller, since a field shows it in its own place.
 pub fn move_selected(spot: Spot) {
-  var next = @current
+  var next = @design
   next.move(@selected, spot)
-  keep(next)
+  save(next)
 }
 
 pub fn resize(size: Extent) {
-  var next = @current
+  var next = @design
   next.resize(size)
-  keep(next)
+  save(next)
 }
 
 pub fn remove_selected() {
-  keep(changed(it => it.remove(@selected)) else return)
+  save(changed(it => it.remove(@selected)) else return)
   @swaps += 1
 }
 
 pub fn add_after_selected() {
   edge = @selected
-  keep(changed(it => it.split_edge(edge)) else return)
+  save(changed(it => it.split_edge(edge)) else return)
   select(edge + 1)
 }
 
@@ -113,31 +117,31 @@ pub fn abandon() {
 // Puts another shape in place of the one that's showing, which is saved under Earlier first.
 pub fn replace_with(take incoming: Design) {
   // A tab that's been asleep may not have heard of the shape that it's about to overwrite.
-  @saved.read_again()
-  outgoing = @current
-  @saved_earlier.change(it => it.note_replacement(outgoing, incoming))
-  keep(incoming)
+  @design_slot.read_again()
+  outgoing = @design
+  @earlier_slot.change(it => it.note_replacement(outgoing, incoming))
+  save(incoming)
   @swaps += 1
 }
 
-fn keep(take next: Design) {
+fn save(take next: Design) {
   abandon()
-  if next == @kept { return }
-  @history.record(@kept)
-  @saved.set(next)
+  if next == @saved_design { return }
+  @history.record(@saved_design)
+  @design_slot.set(next)
 }
 
 pub fn go_back() {
   abandon()
-  var earlier = copy @kept
-  if @history.undo(edit earlier) { @saved.set(earlier) }
+  var earlier = copy @saved_design
+  if @history.undo(edit earlier) { @design_slot.set(earlier) }
   @swaps += 1
 }
 
 pub fn go_forward() {
   abandon()
-  var later = copy @kept
-  if @history.redo(edit later) { @saved.set(later) }
+  var later = copy @saved_design
+  if @history.redo(edit later) { @design_slot.set(later) }
   @swaps += 1
 }
 
@@ -150,7 +154,7 @@ fn forget_history() {
 
 // Returns the design that's showing with a change made to it, or else says why it can't be.
 fn changed(make_change: fn(edit Design) fails Refusal) -> Design? {
-  var next = @current
+  var next = @design
   make_change(edit next) catch refusal {
     toasts.show(refusal.message, kind: :warning)
     return none

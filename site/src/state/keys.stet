@@ -59,7 +59,7 @@ fn run(shortcut: Shortcut) {
 }
 
 fn step_radius(step: F64) {
-  radius = distance_near(F64(editor.current.vertices[editor.selected].radius) + step)
+  radius = distance_near(F64(editor.design.vertices[editor.selected].radius) + step)
   editor.change(it => it.set_radius(editor.selected, radius))
 }
 
@@ -76,7 +76,7 @@ pub fn press_arrow(event: KeyEvent) {
 
   event.prevent_default()
   if event.ctrl or event.meta { return camera.pan(direction) }
-  from = editor.current.vertices[editor.selected].spot.point()
+  from = editor.design.vertices[editor.selected].spot.point()
   spot = Spot.near(from + direction * if event.shift { 10.0 } else { 1.0 })
   editor.change(it => it.move(editor.selected, spot))
 }

@@ -9,7 +9,7 @@ pub view BorderPanel() {
     <h2>"Inner border"</h2>
     <DistanceField
       field={:width}
-      distance={editor.current.border}
+      distance={editor.design.border}
       range={0.25}
       on.preview={editor.preview(it => it.set_border(value))}
     />
@@ -19,7 +19,7 @@ pub view BorderPanel() {
 
 // This lies over the stage, so that it's seen during a drag and doesn't move the controls.
 pub view Warning() {
-  if editor.border is :flagged(flaw) {
+  if editor.inset is :flagged(flaw) {
     <div class="flag" role="alert">
       <p><strong>{flaw.cause.message}</strong>" The inset is left out of the export."</p>
       if flaw.cause != :tangled_outline {
@@ -34,6 +34,6 @@ pub view Warning() {
 }
 
 fn narrow() {
-  width = narrow_to_fit(editor.fitted, editor.current.border)
+  width = narrow_to_fit(editor.fitted, editor.design.border)
   editor.change(it => it.set_border(width))
 }

@@ -11,12 +11,12 @@ import ./number_field { Explanation, NumberField, RefusedNumber }
 import ./pin_fields { PinFields }
 
 pub view CornerPanel() {
-  live chosen = editor.fitted.corners[editor.selected]
+  live corner = editor.fitted.corners[editor.selected]
 
   <section class="stack" aria-label="Selected corner">
     <header class="row">
       <h2>"Corner {corner_name(editor.selected)}"</h2>
-      <span class="muted angle">"{short(@chosen.degrees(), places: 1)}° {@chosen.bend.name}"</span>
+      <span class="muted angle">"{short(@corner.degrees(), places: 1)}° {@corner.bend.name}"</span>
       <div class="end">
         <IconButton
           icon={icons.chevron_left}
@@ -34,21 +34,21 @@ pub view CornerPanel() {
     <DistanceField
       key={editor.selected}
       field={:radius}
-      distance={@chosen.asked}
+      distance={@corner.asked}
       range={0.5}
       on.preview={editor.preview(it => it.set_radius(editor.selected, value))}
     />
     <RefusedNumber field={:radius}/>
-    <Position key={editor.selected} spot={editor.current.vertices[editor.selected].spot}/>
+    <Position key={editor.selected} spot={editor.design.vertices[editor.selected].spot}/>
     <RefusedNumber field={:x}/>
     <RefusedNumber field={:y}/>
     <PinFields/>
     <EdgeLengths/>
-    <p class="verdict" class.squeezed={@chosen.squeeze is not none}>
-      {verdict(@chosen, editor.fitted.corners.size)}
+    <p class="verdict" class.squeezed={@corner.squeeze is not none}>
+      {verdict(@corner, editor.fitted.corners.size)}
     </p>
     <div class="row actions">
-      <button class="small" on.click={editor.change(it => it.set_every_radius(@chosen.asked))}>
+      <button class="small" on.click={editor.change(it => it.set_every_radius(@corner.asked))}>
         "Same radius for all"
       </button>
       <button

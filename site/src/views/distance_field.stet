@@ -8,7 +8,7 @@ import ./number_field { NumberField, leave_field }
 pub view DistanceField(field: NumberField, distance: Distance, range: F64, on.preview: Distance) {
   // A screen reader moves the slider with no press, so what was typed before only arrives after.
   var is_slider_latest = false
-  live extent = Bounds.around(editor.current.points()).extent()
+  live extent = Bounds.around(editor.design.points()).extent()
   live most = (max(@extent.x, @extent.y) * range).ceil()
 
   <div class="distance">

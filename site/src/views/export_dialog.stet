@@ -13,8 +13,8 @@ import ./shape { Thumbnail }
 
 var format = Format.svg
 
-live saved_decimals = storage.slot("decimals", Decimals(most_decimals))
-live decimals = @saved_decimals.value
+live decimals_slot = storage.slot("decimals", Decimals(most_decimals))
+live decimals = @decimals_slot.value
 
 pub view ExportDialog(on.close) {
   live file = Export(editor.finished, @format, @decimals)
@@ -53,7 +53,7 @@ pub view ExportDialog(on.close) {
 view DecimalsField() {
   <label class="decimals">
     "Decimals"
-    <select value={@decimals} on.change={@saved_decimals.set(value)}>
+    <select value={@decimals} on.change={@decimals_slot.set(value)}>
       for choice in 0..=most_decimals {
         <option value="{choice}">"{choice}"</option>
       }

@@ -8,7 +8,7 @@ import ../state/pointer
 pub view Guides() {
   live crowded = crowded_edges(editor.fitted)
 
-  if editor.border is :flagged(flaw) {
+  if editor.inset is :flagged(flaw) {
     <path class="intact" d={loose_path(flaw.intact)}/>
     <path class="broken" d={loose_path(flaw.broken)}/>
   }

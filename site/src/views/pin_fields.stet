@@ -3,9 +3,9 @@ import ../rules/pins { Axis, Pin }
 import ../state/editor
 
 pub view PinFields() {
-  live vertex = editor.current.vertices[editor.selected]
-  live start = editor.current.starting_spots()[editor.selected]
-  live holding = editor.current.starting_box().sides_at(@start)
+  live vertex = editor.design.vertices[editor.selected]
+  live start = editor.design.starting_spots()[editor.selected]
+  live holding = editor.design.starting_box().sides_at(@start)
   live touching = editor.box.sides_at(@vertex.spot).filter(side => not @holding.has(side))
 
   <div class="pins">

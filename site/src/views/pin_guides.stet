@@ -8,9 +8,9 @@ import ../state/editor
 const overhang = 14.0
 
 pub view PinGuides() {
-  live box = Bounds.around(editor.current.points())
-  live corner = editor.current.vertices[editor.selected].spot.point()
-  live pins = editor.current.pins_in_force(editor.selected)
+  live box = Bounds.around(editor.design.points())
+  live corner = editor.design.vertices[editor.selected].spot.point()
+  live pins = editor.design.pins_in_force(editor.selected)
 
   <rect
     class="shape-box"

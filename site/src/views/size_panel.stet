@@ -30,7 +30,7 @@ view LengthField(field: NumberField, axis: Axis) {
 
   fn resize_to(length: Pixels) {
     commands.resize(editor.box.size().with_length(axis, length)) catch misfit {
-      @refusal = misfit.message(editor.current.vertices.size)
+      @refusal = misfit.message(editor.design.vertices.size)
     }
   }
 
