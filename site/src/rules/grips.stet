@@ -3,16 +3,14 @@
 import ./corner { Corner }
 import ./outline { Outline }
 import ./piece { Piece }
-import ./point { Bounds, Point }
+import ./point { Point }
+import ./resize_handle
+import ./shape_box { ShapeBox }
 
 // These are in the screen's pixels.
 const handle_gap = 20.0
 const longest_overshoot = 70.0
 const shortest_splittable_edge = 64.0
-
-// Resize is this far right of the box and below it, which is past a corner's name.
-const resize_gap = 30.0
-pub const resize_reach = 10.0
 
 pub type Grip = vertex(Int) | radius(Int) | midpoint(Int) | edge(Int) | resize
 pub data Handle { key grip: Grip, point: Point }
@@ -22,7 +20,7 @@ pub data Pull { corner: Int, leverage: F64 }
 
 // A radius handle is at the center of the arc that was asked for. If that's far beyond what fits,
 // the handle rests nearer in, so that it can still be reached.
-pub fn handles(outline: Outline, scale: F64, pull: Pull? = none) -> List<Handle> {
+pub fn handles(outline: Outline, box: ShapeBox, scale: F64, pull: Pull? = none) -> List<Handle> {
   var found = List<Handle>()
   for index, edge in outline.edges {
     if edge.length * scale < shortest_splittable_edge { continue }
@@ -41,12 +39,8 @@ pub fn handles(outline: Outline, scale: F64, pull: Pull? = none) -> List<Handle>
     found.push(Handle { grip: :radius(index), point })
   }
 
-  found.push(Handle { grip: :resize, point: resize_handle(outline, scale) })
+  found.push(Handle { grip: :resize, point: resize_handle.center(box, scale) })
   found
-}
-
-pub fn resize_handle(outline: Outline, scale: F64) -> Point {
-  Bounds.around(outline.corners.map(corner => corner.vertex)).high + resize_gap / scale
 }
 
 pub fn radius_handle(corner: Corner, scale: F64) -> Point {
@@ -75,8 +69,16 @@ pub fn radius_at(point: Point, corner: Corner, scale: F64) -> F64 {
 
 // Returns what's within `reach` of a point on the screen. Handles can lie on top of each other, as
 // at the end of a pill, so those of the selected corner have a slight advantage.
-pub fn grip_at(point: Point, outline: Outline, scale: F64, reach: F64, selected: Int) -> Grip? {
-  near = handles(outline, scale).filter(handle => handle.point.distance_to(point) * scale <= reach)
+pub fn grip_at(
+  point: Point,
+  outline: Outline,
+  box: ShapeBox,
+  scale: F64,
+  reach: F64,
+  selected: Int,
+) -> Grip? {
+  near =
+    handles(outline, box, scale).filter(handle => handle.point.distance_to(point) * scale <= reach)
   nearest = near.min_by(handle => {
     is_favored = handle.grip == :vertex(selected) or handle.grip == :radius(selected)
     (handle.point.distance_to(point) * scale + if is_favored { 0.0 } else { 2.0 }).ordered_bits()

@@ -3,19 +3,19 @@ import ./outline { fit }
 import ./samples { card }
 
 test "a press finds the nearest handle, or else an edge" {
-  outline = fit(card([30, 0, 0, 0]))
-  expect grip_at(Point(2, 2), outline, 2, 12, 0) == Grip.vertex(0)
-  expect grip_at(Point(31, 33), outline, 2, 12, 0) == Grip.radius(0)
-  expect grip_at(Point(193, 7), outline, 2, 12, 0) == Grip.radius(1)
-  expect grip_at(Point(100, 99), outline, 2, 12, 0) == Grip.midpoint(2)
-  expect grip_at(Point(60, 99), outline, 2, 12, 0) == Grip.edge(2)
-  expect grip_at(Point(60, 90), outline, 2, 12, 0) is none
+  design = card([30, 0, 0, 0])
+  (outline, box) = (fit(design), design.box())
+  expect grip_at(Point(2, 2), outline, box, 2, 12, 0) == Grip.vertex(0)
+  expect grip_at(Point(31, 33), outline, box, 2, 12, 0) == Grip.radius(0)
+  expect grip_at(Point(193, 7), outline, box, 2, 12, 0) == Grip.radius(1)
+  expect grip_at(Point(100, 99), outline, box, 2, 12, 0) == Grip.midpoint(2)
+  expect grip_at(Point(60, 99), outline, box, 2, 12, 0) == Grip.edge(2)
+  expect grip_at(Point(60, 90), outline, box, 2, 12, 0) is none
 }
 
 test "of two handles on one spot, the selected corner's is grabbed" {
-  selected = each(0, 3)
-  expect grip_at(Point(50, 50), fit(card([50, 50, 50, 50])), 1, 12, selected)
-    == Grip.radius(selected)
+  (design, selected) = (card([50, 50, 50, 50]), each(0, 3))
+  expect grip_at(Point(50, 50), fit(design), design.box(), 1, 12, selected) == Grip.radius(selected)
 }
 
 test "a handle's place stands for its radius" (radius: u8) {

@@ -1,7 +1,7 @@
 // The smallest upright rectangle round a shape's corners. Unlike a Bounds, it's exact.
 import ./design { Coordinate, Pixels, Spot }
 import ./pins { Axis, Pin, Pins }
-import ./point { Point }
+import ./point { Bounds, Point }
 
 pub data Span { low: Coordinate, high: Coordinate }
 pub data ShapeBox { across: Span, down: Span }
@@ -43,6 +43,14 @@ fn Span.around(places: [Coordinate]) -> Span {
 pub fn Span.length(self) -> Pixels { @high - @low }
 
 pub fn ShapeBox.size(self) -> Extent { Extent { width: @across.length(), height: @down.length() } }
+
+// The same box in floats, for drawing.
+pub fn ShapeBox.bounds(self) -> Bounds {
+  Bounds {
+    low: Point(F64(@across.low), F64(@down.low)),
+    high: Point(F64(@across.high), F64(@down.high)),
+  }
+}
 
 // The side that a place is on, if it's on one.
 pub fn Span.side_at(self, place: Coordinate) -> Pin? {

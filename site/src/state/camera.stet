@@ -3,6 +3,7 @@ import page
 import extra/gestures { Motion, Placement }
 import ../rules/labels { Sight }
 import ../rules/point { Bounds, Point }
+import ../rules/resize_handle
 import ./editor
 
 const min_scale = 0.01
@@ -11,9 +12,6 @@ const max_scale = 200.0
 // A framed shape stays clear of the warning above it and the buttons below.
 const warning_height = 64.0
 const bar_gap = 8.0
-
-// Resize is right of the shape and below it, and needs this much room.
-const resize_room = 46.0
 
 // How many of the screen's pixels a key pans by.
 const pan_step = 80.0
@@ -67,20 +65,21 @@ pub fn measure_sight() -> Sight? {
 }
 
 fn shape_on_screen() -> Bounds {
-  Bounds.around(editor.design.points().map(point => on_screen(point)))
+  bounds = editor.box.bounds()
+  Bounds { low: on_screen(bounds.low), high: on_screen(bounds.high) }
 }
 
 pub fn frame_shape() {
   size = stage_size() else return
-  bounds = Bounds.around(editor.design.points())
+  bounds = editor.box.bounds()
   margin = min(size.x, size.y) * 0.12
 
   // The bar is taller on a touch screen, and where its hint wraps.
   bar = page.rect(".stage-bar")?.height else 0.0
-  side = max(margin, resize_room)
+  side = max(margin, resize_handle.room)
   space = Bounds {
     low: Point(side, max(margin, warning_height)),
-    high: size - Point(side, max(margin, bar + bar_gap + resize_room)),
+    high: size - Point(side, max(margin, bar + bar_gap + resize_handle.room)),
   }
 
   room = space.extent()

@@ -53,7 +53,8 @@ pub fn leave() { @hovered = none }
 fn grip_under(event: PointerEvent) -> Grip? {
   if not screen.shows_handles { return none }
   reach = if event.touch { finger_reach } else { mouse_reach }
-  grip_at(camera.point_under(event), editor.fitted, camera.placement.scale, reach, editor.selected)
+  (point, scale) = (camera.point_under(event), camera.placement.scale)
+  grip_at(point, editor.fitted, editor.box, scale, reach, editor.selected)
 }
 
 fn snap_for(event: PointerEvent) -> Snap {

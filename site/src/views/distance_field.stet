@@ -1,6 +1,5 @@
 // A slider with a field beside it, for an exact number or one that's off the slider's scale.
 import ../rules/design { Distance, distance_near }
-import ../rules/point { Bounds }
 import ../state/editor
 import ./number_field { NumberField, leave_field }
 
@@ -8,7 +7,7 @@ import ./number_field { NumberField, leave_field }
 pub view DistanceField(field: NumberField, distance: Distance, range: F64, on.preview: Distance) {
   // A screen reader moves the slider with no press, so what was typed before only arrives after.
   var is_slider_latest = false
-  live extent = Bounds.around(editor.design.points()).extent()
+  live extent = editor.box.bounds().extent()
   live most = (max(@extent.x, @extent.y) * range).ceil()
 
   <div class="distance">

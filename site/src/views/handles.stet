@@ -1,10 +1,11 @@
 // The handles, labels and marks, in the screen's coordinates so that zooming doesn't resize them.
 import page
 import ../rules/corner { Corner }
-import ../rules/grips { Handle, handles, resize_handle, resize_reach }
+import ../rules/grips { Handle, handles }
 import ../rules/labels { Clutter, Label, Sight, Wish, arrange }
 import ../rules/names { Name, place_names }
 import ../rules/point { Bounds, Point }
+import ../rules/resize_handle
 import ../rules/words { corner_name, short }
 import ../state/camera
 import ../state/editor
@@ -16,7 +17,7 @@ const most_labeled = 16
 
 var sight = Sight { stage: Bounds.around([Point(0, 0)]) }
 
-live all_handles = handles(editor.fitted, camera.placement.scale, pull: editor.pull)
+live all_handles = handles(editor.fitted, editor.box, camera.placement.scale, pull: editor.pull)
 live name_boxes = placed_names()
 live radius_labels = arrange(wishes(), editor.selected, clutter())
 
@@ -59,10 +60,10 @@ fn clutter() -> Clutter {
   points = @all_handles.map(handle => handle.point) + editor.trouble_spots
 
   // Resize is larger than a mark, so a label keeps off it as it does off a name.
-  resize = camera.on_screen(resize_handle(editor.fitted, camera.placement.scale))
+  resize = camera.on_screen(resize_handle.center(editor.box, camera.placement.scale))
   Clutter {
     sight: @sight,
-    names: @name_boxes + [Bounds.about(resize, Point(resize_reach, resize_reach))],
+    names: @name_boxes + [resize_handle.box_at(resize)],
     marks: points.map(point => camera.on_screen(point)),
   }
 }
@@ -108,9 +109,15 @@ view HandleMark(handle: Handle) {
 }
 
 view ResizeMark() {
+  edge = resize_handle.reach
+  (tip, barb) = (edge * 0.6, edge * 0.1)
+
   <g class="resize" role="img" aria-label="Resize">
-    <path class="plate" d="M-10 -10 H0 L10 0 V10 H0 L-10 0 Z"/>
-    <path class="arrow" d="M-6 -1 V-6 H-1 M6 1 V6 H1 M-6 -6 L6 6"/>
+    <path class="plate" d="M-{edge} -{edge} H0 L{edge} 0 V{edge} H0 L-{edge} 0 Z"/>
+    <path
+      class="arrow"
+      d="M-{tip} -{barb} V-{tip} H-{barb} M{tip} {barb} V{tip} H{barb} M-{tip} -{tip} L{tip} {tip}"
+    />
   </g>
 }
 

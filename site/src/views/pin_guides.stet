@@ -8,7 +8,7 @@ import ../state/editor
 const overhang = 14.0
 
 pub view PinGuides() {
-  live box = Bounds.around(editor.design.points())
+  live box = editor.box.bounds()
   live corner = editor.design.vertices[editor.selected].spot.point()
   live pins = editor.design.pins_in_force(editor.selected)
 
