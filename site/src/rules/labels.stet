@@ -24,8 +24,9 @@ pub data Label { key corner: Int, text: Text, box: Bounds }
 // The stage, and what lies over it.
 pub data Sight { stage: Bounds, covers: List<Bounds> = [] }
 
-// `names` are the corners' names, and `marks` are the centers of the handles and the like.
-pub data Clutter { sight: Sight, names: List<Bounds>, marks: List<Point> }
+// `obstacles` are the boxes of the corners' names and of Resize. `marks` are the centers of the
+// handles and the like, which are all of one size.
+pub data Clutter { sight: Sight, obstacles: List<Bounds>, marks: List<Point> }
 
 pub fn arrange(wishes: [Wish], selected: Int, clutter: Clutter) -> List<Label> {
   // No label prints over another.
@@ -33,12 +34,12 @@ pub fn arrange(wishes: [Wish], selected: Int, clutter: Clutter) -> List<Label> {
     every sooner in 0..later { are_apart(result[sooner].box, result[later].box) }
   }
 
-  // The selected corner's is never left out, and any other is whole and off the corners' names.
+  // The selected corner's is never left out, and any other is whole and off every obstacle.
   claim if wishes.any(wish => wish.corner == selected) { result.first()?.corner == selected }
   claim every label in result {
     label.corner == selected
       or (clutter.sight.shows_whole(label.box)
-        and every name in clutter.names { are_apart(name, label.box) })
+        and every obstacle in clutter.obstacles { are_apart(obstacle, label.box) })
   }
 
   claim every label in result {
@@ -54,7 +55,7 @@ pub fn arrange(wishes: [Wish], selected: Int, clutter: Clutter) -> List<Label> {
     if wish.corner == selected { continue }
     box = wish.boxes().first_where(
       it => clutter.sight.shows_whole(it)
-        and clutter.names.all(name => not name.overlaps(it))
+        and clutter.obstacles.all(obstacle => not obstacle.overlaps(it))
         and labels.all(label => not label.box.overlaps(it))
         and clutter.marks_under(it) == 0
     ) else continue
@@ -73,7 +74,7 @@ fn Wish.best_box(self, clutter: Clutter) -> Bounds {
   boxes = @boxes()
   whole = boxes.filter(box => clutter.sight.shows_whole(box))
   best =
-    whole.min_by(box => (clutter.names.count(it => it.overlaps(box)), clutter.marks_under(box)))
+    whole.min_by(box => (clutter.obstacles.count(it => it.overlaps(box)), clutter.marks_under(box)))
   best else (@box_past_cover(clutter.sight) else boxes[0])
 }
 

@@ -23,7 +23,7 @@ test "a lone label shows whole wherever any of its handle is on the stage" {
       for y in -5..=305 by 2 {
         handle = Point(F64(x), F64(y))
         wishes = [Wish { corner: 0, text, handle, lean: Point.at_angle(F64(x + y)) }]
-        clutter = Clutter { sight, names: [], marks: [handle] }
+        clutter = Clutter { sight, obstacles: [], marks: [handle] }
         box = arrange(wishes, 0, clutter)[0].box
         if covers.is_empty() {
           expect arrange(wishes, 1, clutter).map(it => it.box) == [box]
@@ -49,7 +49,7 @@ test "in a crowd, a label is beside its own handle and over no other" (
   })
 
   marks = wishes.map(wish => wish.handle)
-  for label in arrange(wishes, -1, Clutter { sight: phone, names: [], marks }) {
+  for label in arrange(wishes, -1, Clutter { sight: phone, obstacles: [], marks }) {
     expect gap_to(label.box, marks[label.corner]).is_near(10.0, 1e-9)
     expect marks.all(mark => gap_to(label.box, mark) >= 6.0)
   }

@@ -24,6 +24,9 @@ pub const overlays: List<Text> = [".stage .hint", ".stage .tools", ".stage .flag
 
 pub var placement = Placement {}
 
+// The stage and what lies over it, as they were last measured.
+pub var sight = Sight { stage: Bounds.around([Point(0, 0)]) }
+
 // Once someone has chosen their own view, a resized window leaves it alone.
 var is_steered = false
 
@@ -54,7 +57,9 @@ fn stage_size() -> Point? {
   page.rect("#stage").map(stage => Point(stage.width, stage.height))
 }
 
-pub fn measure_sight() -> Sight? {
+pub fn update_sight() { @sight = measure_sight() else @sight }
+
+fn measure_sight() -> Sight? {
   stage = try page.rect("#stage")
   covers = overlays.filter_map(selector => page.rect(selector)).map(rect => {
     low = Point(rect.x - stage.x, rect.y - stage.y)
@@ -99,10 +104,10 @@ pub fn frame_if_lost() {
 }
 
 pub fn frame_unless_whole() {
-  sight = measure_sight() else return
+  measured = measure_sight() else return
   shown = shape_on_screen()
   squares = Bounds { low: shown.low - square_reach, high: shown.high + square_reach }
-  if not sight.shows_whole(squares) { frame_shape() }
+  if not measured.shows_whole(squares) { frame_shape() }
 }
 
 task follow_window {

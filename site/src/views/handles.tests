@@ -1,9 +1,11 @@
 import json
+import math { tau }
 import test_tabs { BoundingBox, BrowserTab, css, open_tab }
 import ../driver {
-  is_inside, open_touch_screen, radii, radius_labels, selected_label, set_every_radius, stage,
-  use_polygon,
+  is_inside, open_polygon, open_touch_screen, radii, radius_labels, selected_label,
+  set_every_radius, stage, use_polygon,
 }
+import ../rules/point { Point }
 import ../rules/samples { island }
 import ../rules/starters
 
@@ -129,4 +131,13 @@ test "every name of a freshly chosen starter can be read" {
       expect is_inside(name, frame) and all.count(other => other.overlaps(name)) == 1
     }
   }
+}
+
+test "with more than 16 corners, only the selected one has a label, and no name has a backing" {
+  count = each(16, 17)
+  points = List.filled_by(count, i => Point.at_angle(tau * F64(i) / F64(count)) * 400.0)
+  tab = open_polygon(points.map(it => "{it.x},{it.y}").join(" "), "20")
+  expect tab.count(css(".vertex text")) == count
+  expect (radii(tab).size, tab.count(css(".backing")))
+    == if count == 16 { (16, 32) } else { (1, 1) }
 }
