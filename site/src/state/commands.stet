@@ -11,7 +11,7 @@ pub fn start_from(take design: Design) {
 }
 
 pub fn resize(size: Extent) {
-  editor.resize(size)
+  editor.change_or_fail(it => it.resize(size))
   camera.frame_unless_whole()
 }
 

@@ -2,14 +2,13 @@
 import storage
 import extra/undo { History }
 import widgets/toasts
-import ../rules/design { Design, Refusal, Spot }
+import ../rules/design { Design, Refusal }
 import ../rules/drag { Drag, Snap }
 import ../rules/drawing { Drawing }
 import ../rules/earlier { Earlier }
 import ../rules/inset { inset_of }
 import ../rules/outline { fit }
 import ../rules/point { Point }
-import ../rules/shape_box { Extent }
 import ../rules/starters
 
 live design_slot =
@@ -58,7 +57,7 @@ pub fn grab(drag: Drag) {
     :vertex(index) | :radius(index) => select(index)
     :edge(_) | :resize => {}
     :midpoint(edge) => {
-      @draft = changed(it => it.split_edge(edge)) else return
+      @draft = changed_or_warn(it => it.split_edge(edge)) else return
       select(edge + 1)
     }
   }
@@ -78,34 +77,28 @@ pub fn drag_to(pointer: Point, snap: Snap) {
 // Shows a change without saving it yet, as a slider does until it's let go.
 pub fn preview(make_change: fn(edit Design) fails Refusal) {
   @held = none
-  @draft = changed(make_change)
+  @draft = changed_or_warn(make_change)
 }
 
 pub fn let_go() { save(@design) }
 
-pub fn change(make_change: fn(edit Design) fails Refusal) { save(changed(make_change) else return) }
-
-// A refusal is left to the caller, since a field shows it in its own place.
-pub fn move_selected(spot: Spot) {
-  var next = @design
-  next.move(@selected, spot)
-  save(next)
+pub fn change(make_change: fn(edit Design) fails Refusal) {
+  save(changed_or_warn(make_change) else return)
 }
 
-pub fn resize(size: Extent) {
-  var next = @design
-  next.resize(size)
-  save(next)
+// A refusal is left to the caller, since a field shows it in its own place.
+pub fn change_or_fail<E>(make_change: fn(edit Design) fails E) fails E {
+  save(changed(make_change))
 }
 
 pub fn remove_selected() {
-  save(changed(it => it.remove(@selected)) else return)
+  save(changed_or_warn(it => it.remove(@selected)) else return)
   @swaps += 1
 }
 
 pub fn add_after_selected() {
   edge = @selected
-  save(changed(it => it.split_edge(edge)) else return)
+  save(changed_or_warn(it => it.split_edge(edge)) else return)
   select(edge + 1)
 }
 
@@ -152,13 +145,17 @@ fn forget_history() {
   @swaps += 1
 }
 
-// Returns the design that's showing with a change made to it, or else says why it can't be.
-fn changed(make_change: fn(edit Design) fails Refusal) -> Design? {
+// Returns the design that's showing, with a change made to it.
+fn changed<E>(make_change: fn(edit Design) fails E) -> Design fails E {
   var next = @design
-  make_change(edit next) catch refusal {
+  make_change(edit next)
+  next
+}
+
+// The same, but a refusal is shown as a toast.
+fn changed_or_warn(make_change: fn(edit Design) fails Refusal) -> Design? {
+  changed(make_change) catch refusal {
     toasts.show(refusal.message, kind: :warning)
     return none
   }
-
-  next
 }

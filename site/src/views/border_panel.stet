@@ -2,7 +2,7 @@
 import ../rules/inset { narrow_to_fit }
 import ../state/editor
 import ./distance_field { DistanceField }
-import ./number_field { RefusedNumber }
+import ./number_field { Refusals }
 
 pub view BorderPanel() {
   <section class="stack" aria-label="Inner border">
@@ -13,7 +13,7 @@ pub view BorderPanel() {
       range={0.25}
       on.preview={editor.preview(it => it.set_border(value))}
     />
-    <RefusedNumber field={:width}/>
+    <Refusals row={[:width]} about={editor.design.border}/>
   </section>
 }
 

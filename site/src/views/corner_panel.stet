@@ -1,17 +1,20 @@
 // The selected corner's numbers, and what became of its radius.
 import icons { Icon }
 import ../rules/corner { Corner }
-import ../rules/design { Refusal, Spot }
+import ../rules/design { Spot }
 import ../rules/ring { before }
 import ../rules/words { corner_name, edge_name, short }
 import ../state/editor
 import ./distance_field { DistanceField }
 import ./icon_button { IconButton }
-import ./number_field { Explanation, NumberField, RefusedNumber }
+import ./number_field { NumberField, Refusals, forget_reasons, refuse }
 import ./pin_fields { PinFields }
+
+const position_row = [NumberField.x, NumberField.y]
 
 pub view CornerPanel() {
   live corner = editor.fitted.corners[editor.selected]
+  live spot = editor.design.vertices[editor.selected].spot
 
   <section class="stack" aria-label="Selected corner">
     <header class="row">
@@ -38,10 +41,9 @@ pub view CornerPanel() {
       range={0.5}
       on.preview={editor.preview(it => it.set_radius(editor.selected, value))}
     />
-    <RefusedNumber field={:radius}/>
-    <Position key={editor.selected} spot={editor.design.vertices[editor.selected].spot}/>
-    <RefusedNumber field={:x}/>
-    <RefusedNumber field={:y}/>
+    <Refusals row={[:radius]} about={@corner.asked}/>
+    <Position key={editor.selected} spot={@spot}/>
+    <Refusals row={position_row} about={@spot}/>
     <PinFields/>
     <EdgeLengths/>
     <p class="verdict" class.squeezed={@corner.squeeze is not none}>
@@ -67,19 +69,13 @@ pub view CornerPanel() {
 }
 
 view Position(spot: Spot) {
-  var refused: (NumberField, Refusal)? = none
-
-  task forget_refusal {
-    restart on editor.subject, spot
-
-    @refused = none
-  }
-
   fn move_to(field: NumberField, typed: Spot) {
-    editor.move_selected(typed) catch refusal { @refused = (field, refusal) }
+    editor.change_or_fail(it => it.move(editor.selected, typed)) catch refusal {
+      refuse(field, refusal.message)
+    }
   }
 
-  <div class="position" on.input={@refused = none}>
+  <div class="position" on.input={forget_reasons(position_row)}>
     <span>"Position"</span>
     <div class="input">
       <span>"X"</span>
@@ -98,9 +94,6 @@ view Position(spot: Spot) {
       />
     </div>
   </div>
-  if @refused is some((field, refusal)) {
-    <div role="alert"><Explanation field={field} text={refusal.message}/></div>
-  }
 }
 
 view EdgeLengths() {

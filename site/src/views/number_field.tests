@@ -182,6 +182,18 @@ test "a refused size is explained under its row, whether it's no number or doesn
   }
 }
 
+test "the shape's reason for a refusal goes once the corner or the box that it was about has moved" {
+  tab = open_tab("/")
+  enter(tab, "X position", "0")
+  enter(tab, "Shape width", "200")
+  enter(tab, "Width", "5")
+  expect explained(tab) == ["X position", "Shape width"]
+  tab.press_in(stage, "right")
+  expect explained(tab) == ["Shape width"]
+  tab.press_in(stage, "up")
+  expect explained(tab).is_empty()
+}
+
 type Choice = button | key | press | link | add | remove | undo | starter | polygon | earlier
 
 fn choose_another(tab: BrowserTab, choice: Choice) {

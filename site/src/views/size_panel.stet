@@ -4,7 +4,7 @@ import ../rules/pins { Axis }
 import ../rules/words { size_text }
 import ../state/commands
 import ../state/editor
-import ./number_field { Explanation, NumberField, RefusedNumber }
+import ./number_field { NumberField, Refusals, forget_reasons, refuse }
 
 pub view SizePanel() {
   live outline_size = size_text(editor.finished.bounds.extent())
@@ -20,21 +20,13 @@ pub view SizePanel() {
 }
 
 view LengthField(field: NumberField, axis: Axis) {
-  var refusal: Text? = none
-
-  task forget_refusal {
-    restart on editor.subject, editor.box
-
-    @refusal = none
-  }
-
   fn resize_to(length: Pixels) {
     commands.resize(editor.box.size().with_length(axis, length)) catch misfit {
-      @refusal = misfit.message(editor.design.vertices.size)
+      refuse(field, misfit.message(editor.design.vertices.size))
     }
   }
 
-  <div class="length" on.input={@refusal = none}>
+  <div class="length" on.input={forget_reasons([field])}>
     <span aria-hidden="true">{field.label}</span>
     <div class="input">
       <input
@@ -46,8 +38,5 @@ view LengthField(field: NumberField, axis: Axis) {
       <span>"px"</span>
     </div>
   </div>
-  if @refusal is some(text) {
-    <div role="alert"><Explanation field={field} text={text}/></div>
-  }
-  <RefusedNumber field={field}/>
+  <Refusals row={[field]} about={editor.box}/>
 }
