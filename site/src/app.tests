@@ -17,6 +17,34 @@ test "the first screen draws a tab with its border" {
       + "A20 20 0 0 1 468 112 L468 276 A52 52 0 0 1 416 328 L64 328 A52 52 0 0 1 12 276 L12 40 Z"
 }
 
+const example_svg = """
+  <svg xmlns="http://www.w3.org/2000/svg" width="200" height="40" viewBox="0 0 200 40">
+    <path id="outline" fill="currentColor" d="M0 4 A4 4 0 0 1 4 0 L170 0 A30 30 0 0 1 200 30 A10 10 0 0 1 190 40 L4 40 A4 4 0 0 1 0 36 L0 4 Z"/>
+    <path id="inset" fill="white" d="M5 5 L170 5 A25 25 0 0 1 195 30 A5 5 0 0 1 190 35 L5 35 L5 5 Z"/>
+  </svg>
+  """
+
+test "the README's example runs as it's shown" {
+  tab = open_tab("/")
+  use_polygon(tab, "0,0 200,0 200,40 0,40")
+  for radius in ["60", "20"] {
+    tab.click("Next corner")
+    enter(tab, "Radius", radius)
+  }
+
+  expect tab.texts(css(".short-edge p")) == [
+    "Edge B–C is 40 px long, but its corners need 80.",
+    "Corner B shrinks to 30, or 50% of 60.",
+    "Corner C shrinks to 10, or 50% of 20.",
+  ]
+  enter(tab, "Width", "5")
+  for button in ["Export", "Download SVG", "Close"] { tab.click(button) }
+  [file] = tab.downloads() else panic("there should be one download")
+  expect file.name == "shape.svg" and file.text() == example_svg + "\n"
+  enter(tab, "Shape height", "80")
+  expect radii(tab) == ["4", "60", "20", "4"]
+}
+
 test "the page and its export fit a phone" {
   tab = open_tab("/")
   tab.resize(360, 740)
